@@ -1,0 +1,23 @@
+# Notes
+
+## Open questions about the spec
+- **What happens to a backlog during missing ticks?** The spec only says what they do to records.
+  Nobody knows what arrived then, so the backlog is held as it was. Draining it would take an outage
+  of the meter for a quiet spell, and could recommend too small a rate. A caller who knows that
+  nothing arrived adds zeros.
+- **May an amount be negative?** "Whole-number" can be read either way, so it may, as for a change in
+  height. It lowers totals and backlogs, but never takes a backlog below zero. So a sentinel such as
+  -1 is an amount, and doesn't mean "missing".
+- **When is a backlog measured?** At the end of each tick, after that tick's service. A steady 10 a
+  tick needs no buffer at a rate of 10.
+
+## Rules that must always hold
+1. My record for a duration is a stretch that really happened, and no complete stretch of that
+   length has a greater total.
+2. If I only equal a record, the earlier stretch keeps it.
+3. A stretch with a missing tick in it never sets a record.
+4. I'm never recommended a rate whose backlog went over my buffer, and I'm always given the smallest
+   listed rate whose backlog didn't.
+5. However long the stream runs, no more history is kept than my longest duration needs.
+6. An amount that's refused changes nothing.
+7. Totals and backlogs are exact, however large the amounts are.
