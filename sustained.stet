@@ -2,3 +2,62 @@
 // allowance that the stream would need at each candidate rate.
 
 pub module
+
+import ./records { RecordBook }
+
+pub type Stretch = records.Stretch
+pub type Record = records.Record
+
+pub type SetupError = duration_below_one(Int)
+
+SetupError is Shown {
+  fn text(self) -> Text {
+    match self {
+      :duration_below_one(duration) => "a duration must be at least 1 tick, not {duration}"
+    }
+  }
+}
+
+pub data OutOfOrder { tick: Int, last_tick: Int }
+
+OutOfOrder is Shown {
+  fn text(self) -> Text {
+    "tick {@tick} isn't after the last one added, which is {@last_tick}"
+  }
+}
+
+pub data UnlistedDuration { duration: Int }
+
+UnlistedDuration is Shown {
+  fn text(self) -> Text { "the duration {@duration} isn't one of those being tracked" }
+}
+
+pub type Tracker { book: RecordBook, pub readonly last_tick: Int? }
+
+// Durations are counted in ticks, and may be listed in any order.
+pub fn Tracker.new(durations: [Int]) -> Tracker fails SetupError {
+  if durations.first_where(duration => duration < 1) is some(bad) { fail :duration_below_one(bad) }
+
+  Tracker { book: RecordBook.new(durations), last_tick: none }
+}
+
+// Adds one tick's amount. Ticks can be numbered from anywhere, but have to rise, and any that are
+// skipped count as missing. A call that fails changes nothing.
+pub fn Tracker.add(edit self, tick: Int, amount: Int) fails OutOfOrder {
+  if @last_tick is some(last_tick) {
+    if tick <= last_tick { fail OutOfOrder { tick, last_tick } }
+    if tick > last_tick + 1 { @book.break_run() }
+  }
+
+  @book.add(tick, amount)
+  @last_tick = tick
+}
+
+// Returns the record for each duration, in the order that they were listed.
+pub fn Tracker.records(self) -> List<Record> { @book.records() }
+
+// Returns the record stretch for one duration, or none if there's been no complete one yet.
+pub fn Tracker.best(self, duration: Int) -> Stretch? fails UnlistedDuration {
+  record = @book.record(duration) else fail UnlistedDuration { duration }
+  record.best
+}
