@@ -3,17 +3,20 @@
 
 pub module
 
+import ./backlogs
 import ./records { RecordBook }
 
 pub type Stretch = records.Stretch
 pub type Record = records.Record
+pub type Backlog = backlogs.Backlog
 
-pub type SetupError = duration_below_one(Int)
+pub type SetupError = duration_below_one(Int) | negative_rate(Int)
 
 SetupError is Shown {
   fn text(self) -> Text {
     match self {
       :duration_below_one(duration) => "a duration must be at least 1 tick, not {duration}"
+      :negative_rate(rate) => "a rate must be at least 0, not {rate}"
     }
   }
 }
@@ -32,13 +35,23 @@ UnlistedDuration is Shown {
   fn text(self) -> Text { "the duration {@duration} isn't one of those being tracked" }
 }
 
-pub type Tracker { book: RecordBook, pub readonly last_tick: Int? }
+// `backlogs` has an entry for each rate, in the order that they were listed.
+pub type Tracker {
+  book: RecordBook,
+  pub readonly backlogs: List<Backlog>,
+  pub readonly last_tick: Int?,
+}
 
-// Durations are counted in ticks, and may be listed in any order.
-pub fn Tracker.new(durations: [Int]) -> Tracker fails SetupError {
+// Durations are counted in ticks, and rates are amounts per tick. Each list may be in any order.
+pub fn Tracker.new(durations: [Int], rates: [Int] = []) -> Tracker fails SetupError {
   if durations.first_where(duration => duration < 1) is some(bad) { fail :duration_below_one(bad) }
+  if rates.first_where(rate => rate < 0) is some(bad) { fail :negative_rate(bad) }
 
-  Tracker { book: RecordBook.new(durations), last_tick: none }
+  Tracker {
+    book: RecordBook.new(durations),
+    backlogs: rates.map(rate => Backlog { rate }),
+    last_tick: none,
+  }
 }
 
 // Adds one tick's amount. Ticks can be numbered from anywhere, but have to rise, and any that are
@@ -46,10 +59,13 @@ pub fn Tracker.new(durations: [Int]) -> Tracker fails SetupError {
 pub fn Tracker.add(edit self, tick: Int, amount: Int) fails OutOfOrder {
   if @last_tick is some(last_tick) {
     if tick <= last_tick { fail OutOfOrder { tick, last_tick } }
+
+    // The backlogs are held over a gap. Draining them would assume that nothing arrived in it.
     if tick > last_tick + 1 { @book.break_run() }
   }
 
   @book.add(tick, amount)
+  for edit backlog in @backlogs { backlogs.advance(edit backlog, tick, amount) }
   @last_tick = tick
 }
 
@@ -60,4 +76,9 @@ pub fn Tracker.records(self) -> List<Record> { @book.records() }
 pub fn Tracker.best(self, duration: Int) -> Stretch? fails UnlistedDuration {
   record = @book.record(duration) else fail UnlistedDuration { duration }
   record.best
+}
+
+// Returns the smallest listed rate whose backlog has never been over `buffer`, if there is one.
+pub fn Tracker.recommend(self, buffer: i128) -> Int? {
+  backlogs.smallest_rate_that_fits(@backlogs, buffer)
 }

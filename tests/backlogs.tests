@@ -1,0 +1,99 @@
+import sustained { Backlog, OutOfOrder, Tracker }
+import ./streams { Reading, Steps, feed, readings_of }
+
+test "each rate has its own backlog, whose peak is dated by when it was first reached" {
+  var tracker = Tracker.new([], [5, 0, 9])
+  feed(edit tracker, [9, 7, 0, 0, 9, 7, 4])
+  expect tracker.backlogs == [
+    Backlog { rate: 5, current: 5, peak: 6, peak_tick: 1 },
+    Backlog { rate: 0, current: 36, peak: 36, peak_tick: 6 },
+    Backlog { rate: 9, current: 0, peak: 0, peak_tick: none },
+  ]
+}
+
+test "the smallest rate that fits is recommended, whatever the order of the list" {
+  var tracker = Tracker.new([], [8, 2, 5, 8])
+  feed(edit tracker, [9, 7])
+  expect tracker.recommend(12) == 2
+  expect tracker.recommend(11) == 5
+  expect tracker.recommend(6) == 5
+  expect tracker.recommend(5) == 8
+  expect tracker.recommend(0) is none
+}
+
+test "a rate that overflowed long ago is still ruled out" {
+  var tracker = Tracker.new([1], [1, 50])
+  tracker.add(0, 60)
+  for tick in 1..1000 { tracker.add(tick, 0) }
+  expect tracker.backlogs[0].current == 0
+  expect tracker.recommend(10) == 50
+}
+
+test "a backlog is held over missing ticks, and drained by zeros" {
+  var held = Tracker.new([], [5]), drained = Tracker.new([], [5])
+  feed(edit held, [9, none, none, 9])
+  feed(edit drained, [9, 0, 0, 9])
+  expect held.backlogs[0].peak == 8 and drained.backlogs[0].peak == 4
+}
+
+test "a negative amount earns no credit against a later burst" {
+  var tracker = Tracker.new([], [5])
+  feed(edit tracker, [-100, 9])
+  expect tracker.backlogs[0].peak == 4
+}
+
+test "an empty stream fits any rate, but nothing fits a negative buffer or an empty list" {
+  expect Tracker.new([], [4, 3]).recommend(0) == 3
+  expect Tracker.new([], [4, 3]).recommend(-1) is none
+  expect Tracker.new([1]).recommend(100) is none
+}
+
+test "a backlog too large for an Int is exact" {
+  high = Int.max_value()
+  var tracker = Tracker.new([], [0, high])
+  feed(edit tracker, [high, high, high, Int.min_value()])
+  expect tracker.backlogs[0].peak == i128(high) * 3
+  expect tracker.recommend(high) == high
+  expect tracker.recommend(i128(high) * 3) == 0
+}
+
+test "a refused amount joins no backlog" {
+  var tracker = Tracker.new([], [0])
+  tracker.add(1, 2)
+  expect tracker.add(1, 50) fails OutOfOrder { .. }
+  expect tracker.backlogs == [Backlog { rate: 0, current: 2, peak: 2, peak_tick: 1 }]
+}
+
+expect Tracker.new([], [3, -2]) fails :negative_rate(-2)
+
+// Uses no queue: the allowance is the most by which any span of readings outran the rate.
+fn plain_allowance(readings: [Reading], rate: Int) -> i128 {
+  var most: i128 = 0
+  for first in 0..readings.size {
+    var excess: i128 = 0
+    for reading in readings[first..] {
+      excess += i128(reading.amount) - rate
+      most = max(most, excess)
+    }
+  }
+
+  most
+}
+
+type Slow = Int where 0 <= it <= 7
+
+test "allowances and advice match a search of every span" (listed: [Slow; 4], steps: Steps) {
+  rates: List<Int> = listed.map(rate => Int(rate))
+  readings = readings_of(0, steps)
+  var tracker = Tracker.new([], rates)
+  for reading in readings { tracker.add(reading.tick, reading.amount) }
+
+  allowances = rates.map(rate => plain_allowance(readings, rate))
+  expect tracker.backlogs.map(backlog => backlog.peak) == allowances
+  for allowance in allowances {
+    for buffer in [allowance - 1, allowance] {
+      fitting = rates.filter(rate => plain_allowance(readings, rate) <= buffer)
+      expect tracker.recommend(buffer) == fitting.min()
+    }
+  }
+}
