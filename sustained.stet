@@ -5,10 +5,12 @@ pub module
 
 import ./backlogs
 import ./records { RecordBook }
+import ./timeline
 
 pub type Stretch = records.Stretch
 pub type Record = records.Record
 pub type Backlog = backlogs.Backlog
+pub type Timeline = timeline.Timeline
 
 pub type SetupError = duration_below_one(Int) | negative_rate(Int)
 
