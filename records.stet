@@ -1,64 +1,45 @@
 // Finds the record stretch for each duration, from only as much history as the longest one needs.
 
+import ./ring { Ring }
+
 // A run of ticks with none missing. It includes both its first tick and its last.
 pub data Stretch { first_tick: Int, last_tick: Int, total: i128 }
 
 // `best` is none until `duration` ticks in a row have been added.
-pub data Record { duration: Int, best: Stretch? }
+pub data Record { duration: Int, best: Stretch? = none } where duration >= 1
 
-// `total` is the sum of the newest `duration` amounts since the last gap, or of all those amounts
-// if there are fewer.
-type Window { duration: Int, total: i128 = 0, best: Stretch? = none }
-
-// `recent` holds the newest amounts since the last gap, up to `longest` of them.
-pub type RecordBook { windows: List<Window>, longest: Int, recent: Deque<Int> }
+// `sum` is the total of every amount so far. `earlier_sums` has what it was just before each of the
+// newest ticks since the last gap, so a window's total takes one subtraction.
+pub type RecordBook { pub readonly records: List<Record>, sum: i128, earlier_sums: Ring }
 
 pub fn RecordBook.new(durations: [Int]) -> RecordBook {
   require durations.all(duration => duration >= 1)
 
   RecordBook {
-    windows: durations.map(duration => Window { duration }),
-    longest: durations.max() else 0,
-    recent: Deque(),
+    records: durations.map(duration => Record { duration }),
+    sum: 0,
+    earlier_sums: Ring.new(durations.max() else 0),
   }
 }
 
-// Starts every window afresh, so that none of them can reach across a gap.
-pub fn RecordBook.break_run(edit self) {
-  @recent.clear()
-  for edit window in @windows { window.total = 0 }
-}
+// Forgets the history, so that no window can reach across a gap.
+pub fn RecordBook.break_run(edit self) { @earlier_sums.clear() }
 
 // Adds the amount of the next tick in the current run.
 pub fn RecordBook.add(edit self, tick: Int, amount: Int) {
-  for edit window in @windows { window.slide(@recent, tick, amount) }
-  @recent.push_back(amount)
-  if @recent.size > @longest { @recent.pop_front() }
-}
-
-// Moves the window on to end at `tick`. `earlier` holds the amounts that came just before it.
-fn Window.slide(edit self, earlier: Deque<Int>, tick: Int, amount: Int) {
-  if earlier.size >= @duration { @total -= earlier[earlier.size - @duration] }
-  @total += amount
-
-  is_complete = earlier.size + 1 >= @duration
-  if is_complete and beats(@total, @best) {
-    @best = Stretch { first_tick: tick - (@duration - 1), last_tick: tick, total: @total }
+  @earlier_sums.push(@sum)
+  @sum += amount
+  for edit record in @records {
+    if record.duration <= @earlier_sums.size() {
+      offer(edit record, tick, @sum - @earlier_sums.back(record.duration))
+    }
   }
 }
 
-// A tie isn't enough, so the earliest of equal stretches keeps the record.
-fn beats(total: i128, best: Stretch?) -> Bool {
-  holder = best else return true
-  total > holder.total
-}
+// Offers the complete window that ends at `last_tick` as a new record.
+fn offer(edit record: Record, last_tick: Int, total: i128) {
+  // A tie isn't enough, so the earliest of equal stretches keeps the record.
+  if record.best is some(best) and total <= best.total { return }
 
-pub fn RecordBook.records(self) -> List<Record> {
-  @windows.map(window => Record { duration: window.duration, best: window.best })
-}
-
-// Returns none if the duration wasn't listed.
-pub fn RecordBook.record(self, duration: Int) -> Record? {
-  window = try @windows.first_where(listed => listed.duration == duration)
-  Record { duration, best: window.best }
+  record.best = Stretch { first_tick: last_tick - (record.duration - 1), last_tick, total }
 }

@@ -72,11 +72,12 @@ pub fn Tracker.add(edit self, tick: Int, amount: Int) fails OutOfOrder {
 }
 
 // Returns the record for each duration, in the order that they were listed.
-pub fn Tracker.records(self) -> List<Record> { @book.records() }
+pub fn Tracker.records(self) -> List<Record> { @book.records }
 
 // Returns the record stretch for one duration, or none if there's been no complete one yet.
 pub fn Tracker.best(self, duration: Int) -> Stretch? fails UnlistedDuration {
-  record = @book.record(duration) else fail UnlistedDuration { duration }
+  record = @book.records.first_where(listed => listed.duration == duration)
+    else fail UnlistedDuration { duration }
   record.best
 }
 

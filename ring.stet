@@ -1,0 +1,35 @@
+// Keeps the newest few of a series of sums. A Deque would do, but is slower to index.
+
+// `slots` grows only as sums arrive, so a huge capacity costs nothing until it's used. Once it's
+// full, `oldest` is the slot that will be overwritten next.
+pub type Ring { pub readonly capacity: Int, slots: List<i128>, oldest: Size }
+
+pub fn Ring.new(capacity: Int) -> Ring {
+  require capacity >= 0
+
+  Ring { capacity, slots: [], oldest: 0 }
+}
+
+pub fn Ring.size(self) -> Size { @slots.size }
+
+// Adds a sum, and forgets the oldest if there's no room for both.
+pub fn Ring.push(edit self, sum: i128) {
+  if @slots.size < @capacity {
+    @slots.push(sum)
+  } else if @capacity > 0 {
+    @slots[@oldest] = sum
+    @oldest = if @oldest + 1 == @slots.size { 0 } else { @oldest + 1 }
+  }
+}
+
+// Counts back from the end, where 1 is the newest sum.
+pub fn Ring.back(self, steps: Int) -> i128 {
+  require 1 <= steps <= @size()
+
+  @slots[if steps <= @oldest { @oldest - steps } else { @oldest - steps + @slots.size }]
+}
+
+pub fn Ring.clear(edit self) {
+  @slots.clear()
+  @oldest = 0
+}
