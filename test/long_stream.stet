@@ -1,0 +1,37 @@
+// Feeds a tracker three million ticks, with efforts planted in them whose totals are known.
+import sustained { Stretch, Tracker }
+
+const ticks = 3_000_000
+const longest = 1_000_000
+const missing_tick = 1_200_000
+
+fn amount_at(tick: Int) -> Int {
+  match tick {
+    // The hardest effort has the missing tick in its middle.
+    1_199_800..=1_200_200 => 50
+    // These two tie.
+    2_000_000..=2_000_299 | 2_500_000..=2_500_299 => 40
+    else => 1
+  }
+}
+
+fn main() {
+  var tracker = Tracker.new([200, 300, longest, ticks], [50, 1, 40])
+  for tick in 0..ticks {
+    if tick != missing_tick { tracker.add(tick, amount_at(tick)) }
+  }
+
+  both_efforts = longest + 600 * 39
+  bests: List<Stretch?> = [
+    Stretch { first_tick: 1_199_800, last_tick: 1_199_999, total: 200 * 50 },
+    Stretch { first_tick: 2_000_000, last_tick: 2_000_299, total: 300 * 40 },
+    Stretch { first_tick: 1_500_300, last_tick: 2_500_299, total: both_efforts },
+    none,
+  ]
+
+  if tracker.records().map(record => record.best) != bests { panic("the records are wrong") }
+
+  peaks: List<i128> = [0, 400 * 49 + 600 * 39, 400 * 10]
+  if tracker.backlogs.map(backlog => backlog.peak) != peaks { panic("the peaks are wrong") }
+  if tracker.recommend(4000) != 40 or tracker.recommend(3999) != 50 { panic("the rate is wrong") }
+}
