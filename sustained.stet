@@ -3,8 +3,9 @@
 
 pub module
 
-import ./backlogs
+import ./backlogs { absorbs_every_burst, fits, is_backlog_of }
 import ./records { RecordBook }
+import ./stream { Reading }
 import ./timeline
 
 pub type Stretch = records.Stretch
@@ -37,15 +38,22 @@ UnlistedDuration is Shown {
   fn text(self) -> Text { "the duration {@duration} isn't one of those being tracked" }
 }
 
-// `backlogs` has an entry for each rate, in the order that they were listed.
+// `backlogs` has an entry for each rate, in the order that they were listed. `readings` is
+// everything that's been added, which only the proofs see, so it takes no memory.
 pub type Tracker {
   book: RecordBook,
   pub readonly backlogs: List<Backlog>,
   pub readonly last_tick: Int?,
+  readings: ProofOnly<List<Reading>>,
 }
+  claim @last_tick == @readings.last()?.tick
+  claim every backlog in @backlogs { is_backlog_of(backlog, @readings) }
 
 // Durations are counted in ticks, and rates are amounts per tick. Each list may be in any order.
 pub fn Tracker.new(durations: [Int], rates: [Int] = []) -> Tracker fails SetupError {
+  claim fails == (durations.any(duration => duration < 1) or rates.any(rate => rate < 0))
+  claim if succeeds { result.readings.size == 0 and result.rates() == rates }
+
   if durations.first_where(duration => duration < 1) is some(bad) { fail :duration_below_one(bad) }
   if rates.first_where(rate => rate < 0) is some(bad) { fail :negative_rate(bad) }
 
@@ -53,12 +61,18 @@ pub fn Tracker.new(durations: [Int], rates: [Int] = []) -> Tracker fails SetupEr
     book: RecordBook.new(durations),
     backlogs: rates.map(rate => Backlog { rate }),
     last_tick: none,
+    readings: proof_only([]),
   }
 }
 
 // Adds one tick's amount. Ticks can be numbered from anywhere, but have to rise, and any that are
 // skipped count as missing. A call that fails changes nothing.
 pub fn Tracker.add(edit self, tick: Int, amount: Int) fails OutOfOrder {
+  claim fails == (old @last_tick is some(last) and tick <= last)
+  claim if fails { identical(self, old self) }
+  claim if succeeds { @readings == old @readings + [Reading { tick, amount }] }
+  claim @rates() == (old self).rates()
+
   if @last_tick is some(last_tick) {
     if tick <= last_tick { fail OutOfOrder { tick, last_tick } }
 
@@ -66,9 +80,11 @@ pub fn Tracker.add(edit self, tick: Int, amount: Int) fails OutOfOrder {
     if tick > last_tick + 1 { @book.break_run() }
   }
 
+  reading = Reading { tick, amount }
   @book.add(tick, amount)
-  for edit backlog in @backlogs { backlogs.advance(edit backlog, tick, amount) }
+  for edit backlog in @backlogs { backlogs.advance(edit backlog, reading, @readings) }
   @last_tick = tick
+  @readings = proof_only(@readings + [reading])
 }
 
 // Returns the record for each duration, in the order that they were listed.
@@ -83,5 +99,17 @@ pub fn Tracker.best(self, duration: Int) -> Stretch? fails UnlistedDuration {
 
 // Returns the smallest listed rate whose backlog has never been over `buffer`, if there is one.
 pub fn Tracker.recommend(self, buffer: i128) -> Int? {
-  backlogs.smallest_rate_that_fits(@backlogs, buffer)
+  claim if result is some(rate) { @rates().has(rate) and fits(@readings, rate, buffer) }
+  claim every rate in @rates() {
+    if fits(@readings, rate, buffer) { result is some(chosen) and chosen <= rate }
+  }
+
+  // No burst in the stream would have overflowed the buffer at the recommended rate.
+  claim if result is some(rate) { absorbs_every_burst(@readings, rate, buffer) }
+
+  rate = try backlogs.smallest_rate_that_fits(@backlogs, buffer)
+  proof backlogs.fitting_absorbs_bursts(@readings, rate, buffer)
+  rate
 }
+
+spec fn Tracker.rates(self) -> [Int] { @backlogs.map(backlog => backlog.rate) }
