@@ -3,6 +3,8 @@
 // `slots` grows only as sums arrive, so a huge capacity costs nothing until it's used. Once it's
 // full, `oldest` is the slot that will be overwritten next.
 pub type Ring { pub readonly capacity: Int, slots: List<i128>, oldest: Size }
+  claim @slots.size <= @capacity
+  claim @oldest == 0 or @oldest < @slots.size == @capacity
 
 pub fn Ring.new(capacity: Int) -> Ring {
   require capacity >= 0
@@ -14,6 +16,11 @@ pub fn Ring.size(self) -> Size { @slots.size }
 
 // Adds a sum, and forgets the oldest if there's no room for both.
 pub fn Ring.push(edit self, sum: i128) {
+  claim @capacity == old @capacity and @size() == min((old self).size() + 1, @capacity)
+  claim every age in 0..@size() {
+    @newest_first()[age] == if age == 0 { sum } else { (old self).newest_first()[age - 1] }
+  }
+
   if @slots.size < @capacity {
     @slots.push(sum)
   } else if @capacity > 0 {
@@ -25,6 +32,7 @@ pub fn Ring.push(edit self, sum: i128) {
 // Counts back from the end, where 1 is the newest sum.
 pub fn Ring.back(self, steps: Int) -> i128 {
   require 1 <= steps <= @size()
+  claim result == @newest_first()[steps - 1]
 
   @slots[if steps <= @oldest { @oldest - steps } else { @oldest - steps + @slots.size }]
 }
@@ -32,4 +40,10 @@ pub fn Ring.back(self, steps: Int) -> i128 {
 pub fn Ring.clear(edit self) {
   @slots.clear()
   @oldest = 0
+}
+
+pub spec fn Ring.newest_first(self) -> [i128] {
+  claim result.size == @size()
+
+  (@slots[@oldest..] + @slots[..@oldest]).reversed()
 }

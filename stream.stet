@@ -3,3 +3,15 @@
 pub data Reading { tick: Int, amount: Int }
 
 pub spec fn total_of(readings: [Reading]) -> Int { readings.sum(reading => reading.amount) }
+
+pub spec fn is_in_order(readings: [Reading]) -> Bool {
+  every later in 0..readings.size {
+    every earlier in 0..later { readings[earlier].tick < readings[later].tick }
+  }
+}
+
+// Whether `duration` readings begin at position `from`, with no tick missing between them.
+pub spec fn is_complete(readings: [Reading], from: Int, duration: Int) -> Bool {
+  0 <= from < from + duration <= readings.size
+    and every at in from..from + duration { readings[at].tick == readings[from].tick + (at - from) }
+}

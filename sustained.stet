@@ -4,8 +4,8 @@
 pub module
 
 import ./backlogs { absorbs_every_burst, fits, is_backlog_of }
-import ./records { RecordBook }
-import ./stream { Reading }
+import ./records { RecordBook, is_best }
+import ./stream { Reading, is_in_order }
 import ./timeline
 
 pub type Stretch = records.Stretch
@@ -46,13 +46,15 @@ pub type Tracker {
   pub readonly last_tick: Int?,
   readings: ProofOnly<List<Reading>>,
 }
-  claim @last_tick == @readings.last()?.tick
+  claim is_in_order(@readings) and @last_tick == @readings.last()?.tick
+  claim @book.is_book_of(@readings)
   claim every backlog in @backlogs { is_backlog_of(backlog, @readings) }
 
 // Durations are counted in ticks, and rates are amounts per tick. Each list may be in any order.
 pub fn Tracker.new(durations: [Int], rates: [Int] = []) -> Tracker fails SetupError {
   claim fails == (durations.any(duration => duration < 1) or rates.any(rate => rate < 0))
   claim if succeeds { result.readings.size == 0 and result.rates() == rates }
+  claim if succeeds { result.book.durations() == durations }
 
   if durations.first_where(duration => duration < 1) is some(bad) { fail :duration_below_one(bad) }
   if rates.first_where(rate => rate < 0) is some(bad) { fail :negative_rate(bad) }
@@ -71,27 +73,33 @@ pub fn Tracker.add(edit self, tick: Int, amount: Int) fails OutOfOrder {
   claim fails == (old @last_tick is some(last) and tick <= last)
   claim if fails { identical(self, old self) }
   claim if succeeds { @readings == old @readings + [Reading { tick, amount }] }
-  claim @rates() == (old self).rates()
+  claim @rates() == (old self).rates() and @book.durations() == (old @book).durations()
 
-  if @last_tick is some(last_tick) {
-    if tick <= last_tick { fail OutOfOrder { tick, last_tick } }
-
-    // The backlogs are held over a gap. Draining them would assume that nothing arrived in it.
-    if tick > last_tick + 1 { @book.break_run() }
-  }
+  if @last_tick is some(last_tick) and tick <= last_tick { fail OutOfOrder { tick, last_tick } }
 
   reading = Reading { tick, amount }
-  @book.add(tick, amount)
+  follows_gap = @last_tick is some(previous) and tick > previous + 1
+  @book.add(reading, follows_gap, @readings)
+
+  // The backlogs are held over a gap. Draining them would assume that nothing arrived in it.
   for edit backlog in @backlogs { backlogs.advance(edit backlog, reading, @readings) }
   @last_tick = tick
   @readings = proof_only(@readings + [reading])
 }
 
 // Returns the record for each duration, in the order that they were listed.
-pub fn Tracker.records(self) -> List<Record> { @book.records }
+pub fn Tracker.records(self) -> List<Record> {
+  claim result.map(record => record.duration) == @book.durations()
+  claim every record in result { is_best(record.best, record.duration, @readings) }
+
+  @book.records
+}
 
 // Returns the record stretch for one duration, or none if there's been no complete one yet.
 pub fn Tracker.best(self, duration: Int) -> Stretch? fails UnlistedDuration {
+  claim fails == not @book.durations().has(duration)
+  claim if succeeds { is_best(result, duration, @readings) }
+
   record = @book.records.first_where(listed => listed.duration == duration)
     else fail UnlistedDuration { duration }
   record.best
