@@ -6,10 +6,11 @@ import ./stream { Reading, total_of }
 // The peak is the burst allowance that the stream needs at this rate. `peak_tick` is when it was
 // first reached, or none if nothing has ever had to wait.
 pub data Backlog { rate: Int, current: i128 = 0, peak: i128 = 0, peak_tick: Int? = none }
+  where rate >= 0
 
 // Adds one tick's amount, and serves as much as the rate allows.
 pub fn advance(edit backlog: Backlog, reading: Reading, earlier: ProofOnly<List<Reading>>) {
-  proved require is_backlog_of(backlog, earlier)
+  proved require is_backlog_of(backlog, earlier) and earlier.size < 1 << 64
   claim is_backlog_of(backlog, earlier + [reading]) and backlog.rate == old backlog.rate
 
   prove every count in 0..=earlier.size { (earlier + [reading])[..count] == earlier[..count] }
@@ -29,6 +30,7 @@ pub fn smallest_rate_that_fits(backlogs: [Backlog], buffer: i128) -> Int? {
 // What's left waiting after these readings. Missing ticks bring nothing and serve nothing.
 pub spec fn waiting(readings: [Reading], rate: Int) -> Int {
   claim result >= 0
+  claim if rate >= 0 { result <= readings.size * Int.max_value() }
 
   last = readings.last() else return 0
   max(waiting(readings[..readings.size - 1], rate) + last.amount - rate, 0)

@@ -33,7 +33,7 @@ pub fn RecordBook.add(
 ) {
   spec readings = earlier + [reading]
 
-  proved require @is_book_of(earlier) and is_in_order(readings)
+  proved require @is_book_of(earlier) and is_in_order(readings) and readings.size <= 1 << 64
   proved require follows_gap == (earlier.last() is some(last) and reading.tick > last.tick + 1)
   claim @is_book_of(readings) and @durations() == (old self).durations()
 
@@ -52,6 +52,7 @@ pub fn RecordBook.add(
     proof run_is_complete(readings, record.duration)
     spec before = record
     if record.duration <= @earlier_sums.size() {
+      proof stream.total_is_limited(readings[readings.size - record.duration..])
       total = @sum - @earlier_sums.back(record.duration)
       prove total == total_of(readings) - total_of(readings[..readings.size - record.duration])
       prove total == total_of(readings[readings.size - record.duration..])
@@ -70,7 +71,7 @@ fn RecordBook.remember(
 ) {
   spec readings = earlier + [reading]
 
-  proved require @remembers(earlier)
+  proved require @remembers(earlier) and readings.size <= 1 << 64
   proved require run_length(readings) == if follows_gap { 1 } else { run_length(earlier) + 1 }
   claim @remembers(readings)
   claim @records == old @records and @earlier_sums.capacity == old @earlier_sums.capacity
@@ -78,6 +79,7 @@ fn RecordBook.remember(
   // Forgetting the history keeps any window from reaching across the gap.
   if follows_gap { @earlier_sums.clear() }
   @earlier_sums.push(@sum)
+  proof stream.total_is_limited(readings)
   @sum += reading.amount
 
   prove every count in 0..=earlier.size { readings[..count] == earlier[..count] }
@@ -85,6 +87,8 @@ fn RecordBook.remember(
 
 // Offers the complete window that ends at `last_tick` as a new record.
 fn offer(edit record: Record, last_tick: Int, total: i128) {
+  proved require last_tick - (record.duration - 1) >= Int.min_value()
+
   // A tie isn't enough, so the earliest of equal stretches keeps the record.
   if record.best is some(best) and total <= best.total { return }
 
@@ -123,10 +127,14 @@ spec fn is_unbeaten(stretch: Stretch, duration: Int, readings: [Reading]) -> Boo
 
 pub spec fn RecordBook.durations(self) -> [Int] { @records.map(record => record.duration) }
 
+pub spec fn RecordBook.history_size(self) -> Int { @earlier_sums.size() }
+
 pub spec fn RecordBook.is_book_of(self, readings: [Reading]) -> Bool {
-  @remembers(readings) and every record in @records {
-    record.duration <= @earlier_sums.capacity and is_best(record.best, record.duration, readings)
-  }
+  @remembers(readings)
+    and @earlier_sums.capacity == (@durations().max() else 0)
+    and every record in @records {
+      record.duration <= @earlier_sums.capacity and is_best(record.best, record.duration, readings)
+    }
 }
 
 spec fn RecordBook.remembers(self, readings: [Reading]) -> Bool {

@@ -3,6 +3,8 @@
 
 pub module
 
+must not panic
+
 import ./backlogs { absorbs_every_burst, fits, is_backlog_of }
 import ./records { RecordBook, is_best }
 import ./stream { Reading, is_in_order }
@@ -74,11 +76,13 @@ pub fn Tracker.add(edit self, tick: Int, amount: Int) fails OutOfOrder {
   claim if fails { identical(self, old self) }
   claim if succeeds { @readings == old @readings + [Reading { tick, amount }] }
   claim @rates() == (old self).rates() and @book.durations() == (old @book).durations()
+  claim @book.history_size() <= (@book.durations().max() else 0)
 
   if @last_tick is some(last_tick) and tick <= last_tick { fail OutOfOrder { tick, last_tick } }
 
   reading = Reading { tick, amount }
   follows_gap = @last_tick is some(previous) and tick > previous + 1
+  proof stream.size_is_limited(@readings + [reading])
   @book.add(reading, follows_gap, @readings)
 
   // The backlogs are held over a gap. Draining them would assume that nothing arrived in it.

@@ -1,7 +1,5 @@
 // Converts between tick numbers and dates, for streams whose ticks follow the clock.
 
-must only panic explicitly
-
 // Tick 0 begins at `start`, and the ticks before it are negative.
 pub data Timeline { start: Moment, tick_length: Duration } where tick_length > 0s
 
