@@ -66,6 +66,15 @@ pub spec fn absorbs_every_burst(readings: [Reading], rate: Int, buffer: Int) -> 
   }
 }
 
+// How many readings had come when the queue was last empty. All that's waiting has built up since.
+spec fn last_empty(readings: [Reading], rate: Int) -> Int {
+  claim 0 <= result <= readings.size
+  claim waiting(readings, rate) == total_of(readings[result..]) - rate * (readings.size - result)
+
+  if waiting(readings, rate) == 0 { return readings.size }
+  last_empty(readings[..readings.size - 1], rate)
+}
+
 proof fn excess_is_waiting(readings: [Reading], rate: Int, from: Int, to: Int) {
   require 0 <= from <= to <= readings.size
   claim total_of(readings[from..to]) - rate * (to - from) <= waiting(readings[..to], rate)
@@ -74,8 +83,15 @@ proof fn excess_is_waiting(readings: [Reading], rate: Int, from: Int, to: Int) {
   if from < to { excess_is_waiting(readings, rate, from, to - 1) }
 }
 
-pub proof fn fitting_absorbs_bursts(readings: [Reading], rate: Int, buffer: Int) {
-  claim if fits(readings, rate, buffer) { absorbs_every_burst(readings, rate, buffer) }
+pub proof fn fitting_is_absorbing(readings: [Reading], rate: Int, buffer: Int) {
+  claim fits(readings, rate, buffer) == absorbs_every_burst(readings, rate, buffer)
+
+  prove every to in 0..=readings.size {
+    if absorbs_every_burst(readings, rate, buffer) { waiting(readings[..to], rate) <= buffer }
+  } by {
+    spec from = last_empty(readings[..to], rate)
+    prove readings[..to][from..] == readings[from..to]
+  }
 
   prove every to in 0..=readings.size {
     every from in 0..=to {

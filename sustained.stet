@@ -119,9 +119,18 @@ pub fn Tracker.recommend(self, buffer: i128) -> Int? {
   // No burst in the stream would have overflowed the buffer at the recommended rate.
   claim if result is some(rate) { absorbs_every_burst(@readings, rate, buffer) }
 
-  rate = try backlogs.smallest_rate_that_fits(@backlogs, buffer)
-  proof backlogs.fitting_absorbs_bursts(@readings, rate, buffer)
-  rate
+  // Nobody is sold more than they need, or turned away when a listed rate would have done.
+  claim every rate in @rates() {
+    if absorbs_every_burst(@readings, rate, buffer) { result is some(chosen) and chosen <= rate }
+  }
+
+  prove every rate in @rates() {
+    fits(@readings, rate, buffer) == absorbs_every_burst(@readings, rate, buffer)
+  } by {
+    backlogs.fitting_is_absorbing(@readings, rate, buffer)
+  }
+
+  backlogs.smallest_rate_that_fits(@backlogs, buffer)
 }
 
 spec fn Tracker.rates(self) -> [Int] { @backlogs.map(backlog => backlog.rate) }
