@@ -13,8 +13,6 @@ pub fn advance(edit backlog: Backlog, reading: Reading, earlier: ProofOnly<List<
   proved require is_backlog_of(backlog, earlier) and earlier.size < 1 << 64
   claim is_backlog_of(backlog, earlier + [reading]) and backlog.rate == old backlog.rate
 
-  prove every count in 0..=earlier.size { (earlier + [reading])[..count] == earlier[..count] }
-
   // Service that isn't used can't be saved for later.
   backlog.current = max(backlog.current + reading.amount - backlog.rate, 0)
   if backlog.current > backlog.peak {
@@ -26,6 +24,8 @@ pub fn advance(edit backlog: Backlog, reading: Reading, earlier: ProofOnly<List<
 pub fn smallest_rate_that_fits(backlogs: [Backlog], buffer: i128) -> Int? {
   backlogs.filter(backlog => backlog.peak <= buffer).min_by(backlog => backlog.rate)?.rate
 }
+
+// The rest of this file is only for the proofs, and is never compiled.
 
 // What's left waiting after these readings. Missing ticks bring nothing and serve nothing.
 pub spec fn waiting(readings: [Reading], rate: Int) -> Int {

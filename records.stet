@@ -24,7 +24,8 @@ pub fn RecordBook.new(durations: [Int]) -> RecordBook {
   }
 }
 
-// `follows_gap` says whether any ticks are missing just before this reading.
+// `follows_gap` says whether any ticks are missing just before this reading. `earlier` is the
+// stream so far, which only the proofs see.
 pub fn RecordBook.add(
   edit self,
   reading: Reading,
@@ -63,6 +64,7 @@ pub fn RecordBook.add(
   }
 }
 
+// Adds a reading to the history, and leaves the records alone.
 fn RecordBook.remember(
   edit self,
   reading: Reading,
@@ -94,6 +96,8 @@ fn offer(edit record: Record, last_tick: Int, total: i128) {
 
   record.best = Stretch { first_tick: last_tick - (record.duration - 1), last_tick, total }
 }
+
+// The rest of this file is only for the proofs, and is never compiled.
 
 // Whether `best` is the record that a search of every complete window would find.
 pub spec fn is_best(best: Stretch?, duration: Int, readings: [Reading]) -> Bool {
@@ -182,9 +186,4 @@ proof fn record_carries_on(before: Record, after: Record, earlier: [Reading], re
   }
 
   claim is_best(after.best, duration, readings)
-
-  prove every from in 0..newest {
-    is_complete(readings, from, duration) == is_complete(earlier, from, duration)
-      and readings[from..from + duration] == earlier[from..from + duration]
-  }
 }
