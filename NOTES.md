@@ -21,3 +21,14 @@
 5. However long the stream runs, no more history is kept than my longest duration needs.
 6. An amount that's refused changes nothing.
 7. Totals and backlogs are exact, however large the amounts are.
+
+## Other rules
+- A duration or a rate that's listed twice is reported twice. Either list may be empty, and the rates
+  may be left out.
+- A rate is a whole number, and may be 0. For a fractional one, scale the amounts, rates and buffer.
+- A backlog that equals the buffer fits it. No rate fits a negative buffer.
+- Before any amount is added, every rate fits, so the smallest is recommended.
+- A record can be zero or negative.
+- A missing tick can't be filled in later, and an amount can't be corrected.
+- A backlog that has never been above zero has no `peak_tick`.
+- `start_of` returns none for a tick that begins more than about 18,000 years from 1970.

@@ -1,3 +1,67 @@
 # sustained
 A Stet package that keeps the greatest total ever sustained over each of many durations, and works
-out the burst allowance that the stream would need at each candidate rate.
+out the burst allowance that the stream would need at each candidate rate. A cyclist can ask it for
+their best five minutes, and a capacity planner for their worst.
+
+Add it to a program with `stet add PATH/TO/THIS/FOLDER metrics/sustained`, and then:
+
+```stet
+import metrics/sustained { Tracker }
+
+fn main() {
+  var tracker = Tracker.new(durations: [1, 3], rates: [4, 6, 9])
+  for tick, amount in [2, 9, 7, 1, 3] { tracker.add(tick, amount) }
+  tracker.add(6, 8)  // Tick 5 is missing.
+
+  if tracker.best(3) is some(best) {
+    Console.print("{best.total} from {best.first_tick} to {best.last_tick}")  // 18 from 0 to 2
+  }
+
+  if tracker.recommend(buffer: 5) is some(rate) { Console.print("serve {rate}") }  // serve 6
+}
+```
+
+demo/main.stet prints a fuller report, with dates. Run it with `stet run demo/main.stet`.
+
+## Calls
+| Call | What it does |
+|-|-|
+| `Tracker.new(durations, rates)` | Takes durations in ticks and rates in amounts per tick, in any order. It fails on a duration below 1 or a negative rate. |
+| `add(tick, amount)` | Adds one tick's amount. Ticks that were skipped are missing. It fails unless the tick is after `last_tick`. |
+| `best(duration)` | Returns the record stretch (`first_tick`, `last_tick` and `total`), or none if there's been no complete one. It fails if the duration wasn't listed. |
+| `records()` | Returns every `duration` with its `best`, in the order listed. |
+| `backlogs` | Has each `rate` in the order listed, with its `current` backlog, its `peak`, and the `peak_tick` when that was first reached. The peak is the burst allowance that the rate needs. |
+| `recommend(buffer)` | Returns the smallest listed rate whose backlog was never over the buffer, or none. |
+| `Timeline { start, tick_length }` | Converts a date to a tick with `tick_at(moment)`, and back with `start_of(tick)`. |
+
+Ticks and amounts can be any Int. Totals and backlogs are i128s, so they're always exact.
+
+Each tick, a backlog gains the amount and loses the rate, and never goes below zero. **During missing
+ticks it stays as it was,** since nobody knows what arrived. If you know that nothing did, add zeros.
+
+## Cost
+An `add` takes time in proportion to the number of durations and rates, however long the durations or
+the gaps are. History takes 16 bytes for each tick of the longest duration, in a list that grows as
+ticks arrive. A tracker lives in memory, and can't be saved.
+
+bench/main.stet feeds in a year of seconds, with ten rates and ten durations of up to 30 days. That
+took about 3 seconds and 41 MB. A day of seconds, at every duration up to an hour, took about 1 second.
+
+## What's proved
+These hold for every stream, and are stated against all the amounts that were ever added.
+- Each record is a stretch that really happened, with no tick missing and the right total and ticks.
+  No complete stretch of that length has a greater total, or an equal one that began earlier. A
+  duration has no record only if it has had no complete stretch.
+- Each backlog, its peak and its peak's tick are right, by the rule above.
+- The recommended rate is the smallest listed one whose backlog was never over the buffer, and there's
+  none only if no rate fits. It's also the smallest at which no span of amounts added up to more than
+  the buffer plus the service of those amounts' ticks.
+- History never has more entries than the longest duration has ticks.
+- `new`, `add` and `best` fail just when the table says, and an `add` that fails changes nothing.
+- A Timeline gives the tick that a moment falls in, and the moment when a tick starts.
+- No call overflows or panics, short of running out of memory. Building a Timeline whose
+  `tick_length` isn't positive does panic, as that's checked at run time.
+
+The values that a failure carries are only tested. Time and the bytes of memory used are only
+measured. The tests also compare the tracker with a plain search of generated streams, and run it on
+three million ticks.
