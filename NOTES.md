@@ -32,3 +32,4 @@
 - A missing tick can't be filled in later, and an amount can't be corrected.
 - A backlog that has never been above zero has no `peak_tick`.
 - `start_of` returns none for a tick that begins more than about 18,000 years from 1970.
+- If several of `new`'s values are bad, it reports the first bad duration, or else the first bad rate.

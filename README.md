@@ -58,10 +58,13 @@ These hold for every stream, and are stated against all the amounts that were ev
   the buffer plus the service of those amounts' ticks.
 - History never has more entries than the longest duration has ticks.
 - `new`, `add` and `best` fail just when the table says, and an `add` that fails changes nothing.
+  A failure holds a duration, rate or tick that was at fault, and `add`'s also holds `last_tick`.
 - A Timeline gives the tick that a moment falls in, and the moment when a tick starts.
 - No call overflows or panics, short of running out of memory. Building a Timeline whose
   `tick_length` isn't positive does panic, as that's checked at run time.
 
-The values that a failure carries are only tested. Time and the bytes of memory used are only
-measured. The tests also compare the tracker with a plain search of generated streams, and run it on
-three million ticks.
+## What's only tested
+- The text of each failure, and which value `new` reports if several are bad.
+
+The tests also compare the tracker with a plain search of generated streams, and run it on three
+million ticks. Time and the bytes of memory used are only measured.

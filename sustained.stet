@@ -55,6 +55,8 @@ pub type Tracker {
 // Durations are counted in ticks, and rates are amounts per tick. Each list may be in any order.
 pub fn Tracker.new(durations: [Int], rates: [Int] = []) -> Tracker fails SetupError {
   claim fails == (durations.any(duration => duration < 1) or rates.any(rate => rate < 0))
+  claim if fails :duration_below_one(bad) { durations.has(bad) and bad < 1 }
+  claim if fails :negative_rate(bad) { rates.has(bad) and bad < 0 }
   claim if succeeds { result.readings.size == 0 and result.rates() == rates }
   claim if succeeds { result.book.durations() == durations }
 
@@ -73,6 +75,10 @@ pub fn Tracker.new(durations: [Int], rates: [Int] = []) -> Tracker fails SetupEr
 // skipped count as missing. A call that fails changes nothing.
 pub fn Tracker.add(edit self, tick: Int, amount: Int) fails OutOfOrder {
   claim fails == (old @last_tick is some(last) and tick <= last)
+  claim if fails OutOfOrder(refused) {
+    refused.tick == tick and refused.last_tick == old @last_tick
+  }
+
   claim if fails { identical(self, old self) }
   claim if succeeds { @readings == old @readings + [Reading { tick, amount }] }
   claim @rates() == (old self).rates() and @book.durations() == (old @book).durations()
@@ -102,6 +108,7 @@ pub fn Tracker.records(self) -> List<Record> {
 // Returns the record stretch for one duration, or none if there's been no complete one yet.
 pub fn Tracker.best(self, duration: Int) -> Stretch? fails UnlistedDuration {
   claim fails == not @book.durations().has(duration)
+  claim if fails UnlistedDuration(unlisted) { unlisted.duration == duration }
   claim if succeeds { is_best(result, duration, @readings) }
 
   record = @book.records.first_where(listed => listed.duration == duration)
