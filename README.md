@@ -60,8 +60,11 @@ These hold for every stream, and are stated against all the amounts that were ev
 - `new`, `add` and `best` fail just when the table says, and an `add` that fails changes nothing.
   A failure holds a duration, rate or tick that was at fault, and `add`'s also holds `last_tick`.
 - A Timeline gives the tick that a moment falls in, and the moment when a tick starts.
-- No call overflows or panics, short of running out of memory. Building a Timeline whose
-  `tick_length` isn't positive does panic, as that's checked at run time.
+- No call overflows or panics, short of running out of memory.
+
+## What's checked at run time
+A Timeline's `tick_length` has to be positive. Building one with zero or less, or changing it to that,
+panics in your code, so test a length that comes from outside first. The tests show both panics.
 
 ## What's only tested
 - The text of each failure, and which value `new` reports if several are bad.
