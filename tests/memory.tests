@@ -1,0 +1,54 @@
+// Counts the bytes that a tracker asks for. Unlike the claims, this sees that the room which was
+// used before a gap is used again after it.
+import sim
+import sustained { Tracker }
+
+const entry_bytes = 16
+
+// Returns the bytes that were asked for while adding these ticks.
+fn bytes_to_add(edit tracker: Tracker, first_tick: Int, count: Int) -> Int {
+  sim.bytes_allocated(() => {
+    for tick in first_tick..first_tick + count { tracker.add(tick, tick % 7) }
+  })
+}
+
+fn bytes_to_make(duration: Int) -> Int {
+  sim.bytes_allocated(() => { _ = Tracker.new([duration], [3]) })
+}
+
+test "a new tracker takes no more memory for a long duration than for a short one" {
+  expect 0 < bytes_to_make(1) < 1000
+  expect bytes_to_make(each(1000, 50_000_000, Int.max_value())) == bytes_to_make(1)
+}
+
+test "history grows with the ticks that have arrived, however long the duration" {
+  var tracker = Tracker.new([each(50_000_000, Int.max_value())], [3])
+  count = each(4, 1024, 1025)
+  expect count * entry_bytes <= bytes_to_add(edit tracker, 0, count) < 2 * count * entry_bytes
+}
+
+test "history takes less than twice the room that the longest duration needs" {
+  longest = each(4, 1000, 1024, 1025)
+  var tracker = Tracker.new([2, longest, 3], [3, 0])
+  expect bytes_to_add(edit tracker, 0, 5000) < 2 * longest * entry_bytes
+}
+
+test "once history has been full, no later tick or gap takes any memory" {
+  var tracker = Tracker.new([100, 5], [3, 0])
+  _ = bytes_to_add(edit tracker, 0, 100)
+  expect bytes_to_add(edit tracker, 100, 1000) == 0
+  for run, count in [1, 99, 100, 101, 1000] {
+    expect bytes_to_add(edit tracker, (run + 1) << 40, count) == 0
+  }
+}
+
+test "a stream whose runs are all short takes only the room for one run" {
+  var tracker = Tracker.new([1_000_000], [3])
+  _ = bytes_to_add(edit tracker, 0, 10)
+  for run in 1..300 { expect bytes_to_add(edit tracker, run * 11, 10) == 0 }
+}
+
+test "a tracker with no durations takes no memory for its ticks" {
+  var tracker = Tracker.new([], [3])
+  expect bytes_to_add(edit tracker, 0, 1000) == 0
+}
