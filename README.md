@@ -64,7 +64,9 @@ These hold for every stream, and are stated against all the amounts that were ev
 - `new`, `add` and `best` fail just when the table says, and an `add` that fails changes nothing.
   A failure holds a duration, rate or tick that was at fault, and `add`'s also holds `last_tick`.
 - A Timeline gives the tick that a moment falls in, and the moment when a tick starts.
-- No call overflows or panics, short of running out of memory.
+- An `add` takes at most one step for each duration and rate, however long the durations or the gaps
+  are. That's in Stet's model of steps, which leaves out moving the list when it doubles.
+- No call overflows, panics or loops forever, short of running out of memory.
 
 ## What's checked at run time
 A Timeline's `tick_length` has to be positive. Building one with zero or less, or changing it to that,
@@ -75,4 +77,4 @@ panics in your code, so test a length that comes from outside first. The tests s
 - That history's room is used again after a gap. The proofs alone would let memory grow with each gap.
 
 The tests also compare the tracker with a plain search of generated streams, and run it on three
-million ticks. Time is only measured.
+million ticks. The times and the 41 MB above are only measured.

@@ -4,6 +4,7 @@
 pub module
 
 must not panic
+must terminate
 
 import cost
 import ./backlogs { absorbs_every_burst, fits, is_backlog_of }
@@ -95,6 +96,9 @@ pub fn Tracker.add(edit self, tick: Int, amount: Int) fails OutOfOrder {
   claim if (old @book).history_size() == longest and old @last_tick == tick - 1 {
     cost.memory() <= 0
   }
+
+  // Neither a long duration nor a long gap makes it slower.
+  claim cost.steps() <= @book.records.size + @backlogs.size
 
   if @last_tick is some(last_tick) and tick <= last_tick { fail OutOfOrder { tick, last_tick } }
 
