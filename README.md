@@ -75,6 +75,7 @@ panics in your code, so test a length that comes from outside first. The tests s
 ## What's only tested
 - The text of each failure, and which value `new` reports if several are bad.
 - That history's room is used again after a gap. The proofs alone would let memory grow with each gap.
+- That the example above runs in a new project, and prints what its comments say.
 
 The tests also compare the tracker with a plain search of generated streams, and run it on three
 million ticks. The times and the 41 MB above are only measured.
