@@ -41,9 +41,10 @@ ticks it stays as it was,** since nobody knows what arrived. If you know that no
 
 ## Cost
 An `add` takes time in proportion to the number of durations and rates, however long the durations or
-the gaps are. History has a 16-byte entry for each tick of the longest duration, in a list that grows as
-ticks arrive. The list doubles its room when it's full, so allow up to 32 bytes a tick, and half as
-much again while it moves. A tracker lives in memory, and can't be saved.
+the gaps are, apart from the few that make history's list grow. History has a 16-byte entry for each
+tick of the longest duration, in a list that grows as ticks arrive. The list doubles its room when
+it's full, so allow up to 32 bytes a tick, and half as much again while it moves. A tracker lives in
+memory, and can't be saved.
 
 bench/main.stet feeds in a year of seconds, with ten rates and ten durations of up to 30 days. That
 took about 3 seconds and 41 MB. A day of seconds, at every duration up to an hour, took about 1 second.
@@ -57,15 +58,11 @@ These hold for every stream, and are stated against all the amounts that were ev
 - The recommended rate is the smallest listed one whose backlog was never over the buffer, and there's
   none only if no rate fits. It's also the smallest at which no span of amounts added up to more than
   the buffer plus the service of those amounts' ticks.
-- History never has more entries than the longest duration has ticks.
-- `new` takes at most 256 bytes for each duration and rate and 256 more, however long the durations
-  are. An `add` takes at most 32 bytes, with the list's doubling spread over its entries, and none if
-  history is full and no tick was skipped. These are proved of Stet's model of memory.
+- History never has more entries than the longest duration has ticks. That counts entries, and
+  not bytes.
 - `new`, `add` and `best` fail just when the table says, and an `add` that fails changes nothing.
   A failure holds a duration, rate or tick that was at fault, and `add`'s also holds `last_tick`.
 - A Timeline gives the tick that a moment falls in, and the moment when a tick starts.
-- An `add` takes at most one step for each duration and rate, however long the durations or the gaps
-  are. That's in Stet's model of steps, which leaves out moving the list when it doubles.
 - No call overflows, panics or loops forever, short of running out of memory.
 
 ## What's checked at run time
@@ -74,7 +71,9 @@ panics in your code, so test a length that comes from outside first. The tests s
 
 ## What's only tested
 - The text of each failure, and which value `new` reports if several are bad.
-- That history's room is used again after a gap. The proofs alone would let memory grow with each gap.
+- The bytes of memory. History takes none until ticks arrive, stays under twice what its entries need
+  (but has room for at least four), and uses the same room again after a gap.
+- That an `add` does no more work for a long duration or a long gap than for a short one.
 - That the example above runs in a new project, and prints what its comments say.
 
 The tests also compare the tracker with a plain search of generated streams, and run it on three

@@ -8,6 +8,7 @@ pub type Ring { pub readonly capacity: Int, slots: List<i128>, oldest: Size }
 
 pub fn Ring.new(capacity: Int) -> Ring {
   require capacity >= 0
+  claim never allocates
 
   Ring { capacity, slots: [], oldest: 0 }
 }

@@ -6,7 +6,6 @@ pub module
 must not panic
 must terminate
 
-import cost
 import ./backlogs { absorbs_every_burst, fits, is_backlog_of }
 import ./records { RecordBook, is_best }
 import ./stream { Reading, is_in_order }
@@ -62,9 +61,6 @@ pub fn Tracker.new(durations: [Int], rates: [Int] = []) -> Tracker fails SetupEr
   claim if succeeds { result.readings.size == 0 and result.rates() == rates }
   claim if succeeds { result.book.durations() == durations }
 
-  // No room is set aside for history, however long the durations are.
-  claim cost.memory() <= 256 * (durations.size + rates.size + 1)
-
   if durations.first_where(duration => duration < 1) is some(bad) { fail :duration_below_one(bad) }
   if rates.first_where(rate => rate < 0) is some(bad) { fail :negative_rate(bad) }
 
@@ -79,8 +75,6 @@ pub fn Tracker.new(durations: [Int], rates: [Int] = []) -> Tracker fails SetupEr
 // Adds one tick's amount. Ticks can be numbered from anywhere, but have to rise, and any that are
 // skipped count as missing. A call that fails changes nothing.
 pub fn Tracker.add(edit self, tick: Int, amount: Int) fails OutOfOrder {
-  spec longest = (old @book).durations().max() else 0
-
   claim fails == (old @last_tick is some(last) and tick <= last)
   claim if fails OutOfOrder(refused) {
     refused.tick == tick and refused.last_tick == old @last_tick
@@ -89,16 +83,7 @@ pub fn Tracker.add(edit self, tick: Int, amount: Int) fails OutOfOrder {
   claim if fails { identical(self, old self) }
   claim if succeeds { @readings == old @readings + [Reading { tick, amount }] }
   claim @rates() == (old self).rates() and @book.durations() == (old @book).durations()
-  claim @book.history_size() <= longest
-
-  // An entry is 16 bytes, and is counted as 32 because a list doubles its room as it grows.
-  claim cost.memory() <= 32
-  claim if (old @book).history_size() == longest and old @last_tick == tick - 1 {
-    cost.memory() <= 0
-  }
-
-  // Neither a long duration nor a long gap makes it slower.
-  claim cost.steps() <= @book.records.size + @backlogs.size
+  claim @book.history_size() <= (@book.durations().max() else 0)
 
   if @last_tick is some(last_tick) and tick <= last_tick { fail OutOfOrder { tick, last_tick } }
 

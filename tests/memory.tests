@@ -1,5 +1,4 @@
-// Counts the bytes that a tracker asks for. Unlike the claims, this sees that the room which was
-// used before a gap is used again after it.
+// Counts the bytes that a tracker asks for, since the claims only count history's entries.
 import sim
 import sustained { Tracker }
 
