@@ -32,6 +32,11 @@ test "history takes less than twice the room that the longest duration needs" {
   expect bytes_to_add(edit tracker, 0, 5000) < 2 * longest * entry_bytes
 }
 
+test "twenty minutes of seconds take the room for 1,200 entries" {
+  var tracker = Tracker.new([1200], [3])
+  expect bytes_to_add(edit tracker, 0, 5000) == 1200 * entry_bytes
+}
+
 test "once history has been full, no later tick or gap takes any memory" {
   var tracker = Tracker.new([100, 5], [3, 0])
   _ = bytes_to_add(edit tracker, 0, 100)
