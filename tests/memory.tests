@@ -26,15 +26,49 @@ test "history grows with the ticks that have arrived, however long the duration"
   expect count * entry_bytes <= bytes_to_add(edit tracker, 0, count) < 2 * count * entry_bytes
 }
 
-test "history takes less than twice the room that the longest duration needs" {
+test "full history takes just the room that the longest duration needs" {
   longest = each(4, 1000, 1024, 1025)
   var tracker = Tracker.new([2, longest, 3], [3, 0])
-  expect bytes_to_add(edit tracker, 0, 5000) < 2 * longest * entry_bytes
+  expect bytes_to_add(edit tracker, 0, 5000) == longest * entry_bytes
 }
 
 test "twenty minutes of seconds take the room for 1,200 entries" {
   var tracker = Tracker.new([1200], [3])
   expect bytes_to_add(edit tracker, 0, 5000) == 1200 * entry_bytes
+}
+
+type Ticks = Int where 1 <= it <= 200
+type Step = run(Ticks) | gap | carry_on_in_a_copy
+type Steps = List<Step> where it.size <= 12
+
+// Returns a copy of a tracker, and the bytes that the copy asked for.
+fn copy_of(tracker: Tracker) -> (Tracker, Int) {
+  var copied = Tracker.new([])
+  bytes = sim.bytes_allocated(() => { copied = copy tracker })
+  (copied, bytes)
+}
+
+// A copy's list has no spare room, so it grows from a size that the original's never would.
+test "no stream takes more room than its longest duration needs" (longest: Ticks, steps: Steps) {
+  var tracker = Tracker.new([longest], [3]), tick = 0, history_bytes = 0
+  (_, bytes_when_empty) = copy_of(tracker)
+  for step in steps {
+    match step {
+      :run(count) => {
+        history_bytes += bytes_to_add(edit tracker, tick, count)
+        tick += count
+      }
+      :gap => tick += 1
+      :carry_on_in_a_copy => {
+        (copied, bytes) = copy_of(tracker)
+        tracker = copied
+        history_bytes = bytes - bytes_when_empty
+      }
+    }
+
+    // A list never has room for fewer than four entries.
+    expect history_bytes <= max(longest, 4) * entry_bytes
+  }
 }
 
 test "once history has been full, no later tick or gap takes any memory" {
