@@ -43,8 +43,8 @@ ticks it stays as it was,** since nobody knows what arrived. If you know that no
 An `add` takes time in proportion to the number of durations and rates, however long the durations or
 the gaps are, apart from the few that make history's list grow. History has a 16-byte entry for each
 tick of the longest duration, in a list that grows as ticks arrive. The list doubles its room when
-it's full, so allow up to 32 bytes a tick, and half as much again while it moves. A tracker lives in
-memory, and can't be saved.
+it's full, but never past what that duration needs. Allow up to as much again while it moves. A
+tracker lives in memory, and can't be saved.
 
 bench/main.stet feeds in a year of seconds, with ten rates and ten durations of up to 30 days. That
 took about 3 seconds and 41 MB. A day of seconds, at every duration up to an hour, took about 1 second.
@@ -72,8 +72,8 @@ panics in your code, so test a length that comes from outside first. The tests s
 
 ## What's only tested
 - The text of each failure, and which value `new` reports if several are bad.
-- The bytes of memory. History takes none until ticks arrive, stays under twice what its entries need
-  (but has room for at least four), and uses the same room again after a gap.
+- The bytes of memory. History takes none until ticks arrive, never has more room than the longest
+  duration needs, and uses the same room again after a gap.
 - That an `add` does no more work for a long duration or a long gap than for a short one.
 - That the example above runs in a new project, and prints what its comments say.
 

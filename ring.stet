@@ -23,6 +23,10 @@ pub fn Ring.push(edit self, sum: i128) {
   }
 
   if @slots.size < @capacity {
+    // The room doubles as a list's would, but stops at the capacity. It's asked for every time,
+    // since a copy of a ring has none to spare.
+    room = min(1 << @slots.size.bit_width(), @capacity)
+    @slots.reserve_exact(room - @slots.size)
     @slots.push(sum)
   } else if @capacity > 0 {
     @slots[@oldest] = sum

@@ -27,14 +27,19 @@ test "history grows with the ticks that have arrived, however long the duration"
 }
 
 test "full history takes just the room that the longest duration needs" {
-  longest = each(4, 1000, 1024, 1025)
+  longest = each(3, 4, 1000, 1024, 1025, 1200)
   var tracker = Tracker.new([2, longest, 3], [3, 0])
   expect bytes_to_add(edit tracker, 0, 5000) == longest * entry_bytes
 }
 
-test "twenty minutes of seconds take the room for 1,200 entries" {
-  var tracker = Tracker.new([1200], [3])
-  expect bytes_to_add(edit tracker, 0, 5000) == 1200 * entry_bytes
+// Growing can move every entry, so it has to be rare.
+test "history grows by doubling, until it has the room that it needs" {
+  var tracker = Tracker.new([100], [3]), grew_at = List<Int>()
+  for tick in 0..300 {
+    if bytes_to_add(edit tracker, tick, 1) > 0 { grew_at.push(tick) }
+  }
+
+  expect grew_at == [0, 1, 2, 4, 8, 16, 32, 64]
 }
 
 type Ticks = Int where 1 <= it <= 200
@@ -66,8 +71,7 @@ test "no stream takes more room than its longest duration needs" (longest: Ticks
       }
     }
 
-    // A list never has room for fewer than four entries.
-    expect history_bytes <= max(longest, 4) * entry_bytes
+    expect history_bytes <= longest * entry_bytes
   }
 }
 
