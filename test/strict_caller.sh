@@ -1,6 +1,6 @@
 #!/bin/sh
-# Adds the package to a program that may never panic, which has to prove. The package's own proof
-# doesn't show that, since an importer proves what it relies on again.
+# Adds the package to a program that may never panic or hang, which has to prove. The package's
+# own proof doesn't show that, since an importer proves what it relies on again.
 set -eu
 
 package=$(pwd)
@@ -14,12 +14,30 @@ stet add "$package" metrics/sustained
 mkdir src
 cat > src/main.stet <<'END'
 must not panic
+must terminate
 
-import metrics/sustained { Tracker }
+import metrics/sustained { Timeline, Tracker }
+
+// Makes every public call, on values that the prover knows nothing about.
+fn use_all(edit tracker: Tracker, timeline: Timeline, moment: Moment, number: Int, buffer: i128) {
+  tracker.add(timeline.tick_at(moment), number) catch e { _ = "{e}" }
+  _ = tracker.best(number) catch e { _ = "{e}" }
+  _ = tracker.records()
+  _ = tracker.recommend(buffer)
+  _ = timeline.start_of(number)
+}
 
 fn main() {
-  var tracker = Tracker.new([1, 2], [3])
-  tracker.add(0, 5)
+  numbers = Env.args().filter_map(arg => arg.to_int())
+  [first, second, ..] = numbers else return
+  var tracker = Tracker.new(numbers, numbers[1..]) catch e {
+    _ = "{e}"
+    return
+  }
+
+  tick_length = Duration.from_ms(first)
+  if tick_length <= 0s { return }
+  use_all(edit tracker, Timeline { start: Clock.now(), tick_length }, Clock.now(), first, second)
 }
 END
 
