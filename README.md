@@ -63,8 +63,8 @@ These hold for every stream, and are stated against all the amounts that were ev
 - `new`, `add` and `best` fail just when the table says, and an `add` that fails changes nothing.
   A failure holds a duration, rate or tick that was at fault, and `add`'s also holds `last_tick`.
 - A Timeline gives the tick that a moment falls in, and the moment when a tick starts.
-- No call overflows, panics or loops forever, short of running out of memory. Your own program can't
-  use that proof for `must not panic`, which refuses `add`, but `must only panic explicitly` works.
+- No call overflows, panics or loops forever, short of running out of memory. So a program that says
+  `must not panic` or `must terminate` can make every call.
 
 ## What's checked at run time
 A Timeline's `tick_length` has to be positive. Building one with zero or less, or changing it to that,

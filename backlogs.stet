@@ -10,7 +10,9 @@ pub data Backlog { rate: Int, current: i128 = 0, peak: i128 = 0, peak_tick: Int?
 
 // Adds one tick's amount, and serves as much as the rate allows.
 pub fn advance(edit backlog: Backlog, reading: Reading, earlier: ProofOnly<List<Reading>>) {
-  proved require is_backlog_of(backlog, earlier) and earlier.size < 1 << 64
+  // This is a plain `require` so that an importer's proof can rule out an overflow too.
+  require 0 <= backlog.current <= i128.max_value() - Int.max_value()
+  proved require is_backlog_of(backlog, earlier)
   claim is_backlog_of(backlog, earlier + [reading]) and backlog.rate == old backlog.rate
 
   // Service that isn't used can't be saved for later.

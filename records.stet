@@ -1,6 +1,6 @@
 // Finds the record stretch for each duration, from only as much history as the longest one needs.
 
-import ./ring { Ring }
+import ./history { History }
 import ./stream { Reading, is_complete, is_in_order, total_of }
 
 // A run of ticks with none missing. It includes both its first tick and its last.
@@ -9,36 +9,31 @@ pub data Stretch { first_tick: Int, last_tick: Int, total: i128 }
 // `best` is none until `duration` ticks in a row have been added.
 pub data Record { duration: Int, best: Stretch? = none } where duration >= 1
 
-// `sum` is the total of every amount so far. `earlier_sums` has what it was just before each of the
-// newest ticks since the last gap, so a window's total takes one subtraction.
-pub type RecordBook { pub readonly records: List<Record>, sum: i128, earlier_sums: Ring }
+pub type RecordBook { pub readonly records: List<Record>, pub readonly history: History }
+  claim @history.capacity() == (@durations().max() else 0)
+  claim every record in @records {
+    record.duration <= @history.capacity()
+      and is_best(record.best, record.duration, @history.readings)
+  }
 
 pub fn RecordBook.new(durations: [Int]) -> RecordBook {
   require durations.all(duration => duration >= 1)
-  claim result.is_book_of([]) and result.durations() == durations
+  claim result.history.readings.size == 0 and result.durations() == durations
 
   RecordBook {
     records: durations.map(duration => Record { duration }),
-    sum: 0,
-    earlier_sums: Ring.new(durations.max() else 0),
+    history: History.new(durations.max() else 0),
   }
 }
 
-// `follows_gap` says whether any ticks are missing just before this reading. `earlier` is the
-// stream so far, which only the proofs see.
-pub fn RecordBook.add(
-  edit self,
-  reading: Reading,
-  follows_gap: Bool,
-  earlier: ProofOnly<List<Reading>>,
-) {
+pub fn RecordBook.add(edit self, reading: Reading) {
+  spec earlier = (old @history).readings
   spec readings = earlier + [reading]
 
-  proved require @is_book_of(earlier) and is_in_order(readings) and readings.size <= 1 << 64
-  proved require follows_gap == (earlier.last() is some(last) and reading.tick > last.tick + 1)
-  claim @is_book_of(readings) and @durations() == (old self).durations()
+  require @history.is_before(reading.tick)
+  claim @history.readings == readings and @durations() == (old self).durations()
 
-  @remember(reading, follows_gap, earlier)
+  @history.add(reading)
   for at, edit record in @records {
     invariant @records.size == (old @records).size
     invariant every other in 0..@records.size {
@@ -50,51 +45,19 @@ pub fn RecordBook.add(
       }
     }
 
-    proof run_is_complete(readings, record.duration)
     spec before = record
-    if record.duration <= @earlier_sums.size() {
-      proof stream.total_is_limited(readings[readings.size - record.duration..])
-      total = @sum - @earlier_sums.back(record.duration)
-      prove total == total_of(readings) - total_of(readings[..readings.size - record.duration])
-      prove total == total_of(readings[readings.size - record.duration..])
-      offer(edit record, reading.tick, total)
+    if @history.has_window(record.duration) {
+      total = @history.window_total(record.duration)
+
+      // A tie isn't enough, so the earliest of equal stretches keeps the record.
+      if not (record.best is some(best) and total <= best.total) {
+        first_tick = reading.tick - (record.duration - 1)
+        record.best = Stretch { first_tick, last_tick: reading.tick, total }
+      }
     }
 
     proof record_carries_on(before, record, earlier, reading)
   }
-}
-
-// Adds a reading to the history, and leaves the records alone.
-fn RecordBook.remember(
-  edit self,
-  reading: Reading,
-  follows_gap: Bool,
-  earlier: ProofOnly<List<Reading>>,
-) {
-  spec readings = earlier + [reading]
-
-  proved require @remembers(earlier) and readings.size <= 1 << 64
-  proved require run_length(readings) == if follows_gap { 1 } else { run_length(earlier) + 1 }
-  claim @remembers(readings)
-  claim @records == old @records and @earlier_sums.capacity == old @earlier_sums.capacity
-
-  // Forgetting the history keeps any window from reaching across the gap.
-  if follows_gap { @earlier_sums.clear() }
-  @earlier_sums.push(@sum)
-  proof stream.total_is_limited(readings)
-  @sum += reading.amount
-
-  prove every count in 0..=earlier.size { readings[..count] == earlier[..count] }
-}
-
-// Offers the complete window that ends at `last_tick` as a new record.
-fn offer(edit record: Record, last_tick: Int, total: i128) {
-  proved require last_tick - (record.duration - 1) >= Int.min_value()
-
-  // A tie isn't enough, so the earliest of equal stretches keeps the record.
-  if record.best is some(best) and total <= best.total { return }
-
-  record.best = Stretch { first_tick: last_tick - (record.duration - 1), last_tick, total }
 }
 
 // The rest of this file is only for the proofs, and is never compiled.
@@ -130,46 +93,6 @@ spec fn is_unbeaten(stretch: Stretch, duration: Int, readings: [Reading]) -> Boo
 }
 
 pub spec fn RecordBook.durations(self) -> [Int] { @records.map(record => record.duration) }
-
-pub spec fn RecordBook.history_size(self) -> Int { @earlier_sums.size() }
-
-pub spec fn RecordBook.is_book_of(self, readings: [Reading]) -> Bool {
-  @remembers(readings)
-    and @earlier_sums.capacity == (@durations().max() else 0)
-    and every record in @records {
-      record.duration <= @earlier_sums.capacity and is_best(record.best, record.duration, readings)
-    }
-}
-
-spec fn RecordBook.remembers(self, readings: [Reading]) -> Bool {
-  @sum == total_of(readings)
-    and @earlier_sums.size() == min(run_length(readings), @earlier_sums.capacity)
-    and every age in 0..@earlier_sums.size() {
-      @earlier_sums.newest_first()[age] == total_of(readings[..readings.size - 1 - age])
-    }
-}
-
-// How many readings there have been since the last gap.
-spec fn run_length(readings: [Reading]) -> Int {
-  claim min(readings.size, 1) <= result <= readings.size
-
-  size = readings.size
-  if size < 2 { return size }
-  if readings[size - 1].tick != readings[size - 2].tick + 1 { return 1 }
-  run_length(readings[..size - 1]) + 1
-}
-
-// The newest window is complete just when it fits in the run since the last gap.
-proof fn run_is_complete(readings: [Reading], duration: Int) {
-  require duration >= 1
-  claim is_complete(readings, readings.size - duration, duration)
-    == (duration <= run_length(readings))
-  decreases duration
-
-  if duration > 1 and readings.size > 0 {
-    run_is_complete(readings[..readings.size - 1], duration - 1)
-  }
-}
 
 // A new reading adds at most one window, so the record only has to be compared with that.
 proof fn record_carries_on(before: Record, after: Record, earlier: [Reading], reading: Reading) {

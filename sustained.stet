@@ -50,7 +50,7 @@ pub type Tracker {
   readings: ProofOnly<List<Reading>>,
 }
   claim is_in_order(@readings) and @last_tick == @readings.last()?.tick
-  claim @book.is_book_of(@readings)
+  claim @book.history.readings == @readings
   claim every backlog in @backlogs { is_backlog_of(backlog, @readings) }
 
 // Durations are counted in ticks, and rates are amounts per tick. Each list may be in any order.
@@ -83,14 +83,13 @@ pub fn Tracker.add(edit self, tick: Int, amount: Int) fails OutOfOrder {
   claim if fails { identical(self, old self) }
   claim if succeeds { @readings == old @readings + [Reading { tick, amount }] }
   claim @rates() == (old self).rates() and @book.durations() == (old @book).durations()
-  claim @book.history_size() <= (@book.durations().max() else 0)
+  claim @book.history.size() <= (@book.durations().max() else 0)
 
   if @last_tick is some(last_tick) and tick <= last_tick { fail OutOfOrder { tick, last_tick } }
 
   reading = Reading { tick, amount }
-  follows_gap = @last_tick is some(previous) and tick > previous + 1
   proof stream.size_is_limited(@readings + [reading])
-  @book.add(reading, follows_gap, @readings)
+  @book.add(reading)
 
   // The backlogs are held over a gap. Draining them would assume that nothing arrived in it.
   for edit backlog in @backlogs { backlogs.advance(edit backlog, reading, @readings) }

@@ -1,0 +1,107 @@
+// Keeps just enough of a stream to total its newest windows.
+
+import ./ring { Ring }
+import ./stream { Reading, is_complete, is_in_order, total_of }
+
+// `sum` is the total of every amount so far. `earlier_sums` has what it was just before each of the
+// newest ticks since the last gap, so a window's total takes one subtraction. `readings` is the
+// whole stream, which only the proofs see.
+//
+// These rules are claims on the type, and not a `proved require` on each method, because an
+// importer can't rule out an overflow by one of those.
+pub type History {
+  last_tick: Int?,
+  sum: i128,
+  earlier_sums: Ring,
+  pub readonly readings: ProofOnly<List<Reading>>,
+}
+  claim is_in_order(@readings) and @last_tick == @readings.last()?.tick
+  claim @sum == total_of(@readings)
+  claim @size() == min(run_length(@readings), @capacity())
+  claim every age in 0..@size() {
+    @earlier_sums.newest_first()[age] == total_of(@readings[..@readings.size - 1 - age])
+  }
+
+// `capacity` is the longest window that will be asked for.
+pub fn History.new(capacity: Int) -> History {
+  require capacity >= 0
+  claim result.capacity() == capacity and result.readings.size == 0
+
+  History { last_tick: none, sum: 0, earlier_sums: Ring.new(capacity), readings: proof_only([]) }
+}
+
+pub fn History.size(self) -> Size { @earlier_sums.size() }
+
+// Whether every tick so far is before this one.
+pub fn History.is_before(self, tick: Int) -> Bool {
+  not (@last_tick is some(last_tick) and tick <= last_tick)
+}
+
+pub fn History.add(edit self, reading: Reading) {
+  spec earlier = old @readings
+  spec readings = earlier + [reading]
+
+  require @is_before(reading.tick)
+  claim @readings == readings and @capacity() == (old self).capacity()
+
+  // Forgetting the history keeps any window from reaching across the gap.
+  if @last_tick is some(previous) and reading.tick > previous + 1 { @earlier_sums.clear() }
+  @earlier_sums.push(@sum)
+  proof stream.size_is_limited(readings)
+  proof stream.total_is_limited(readings)
+  @sum += reading.amount
+  @last_tick = reading.tick
+  @readings = proof_only(readings)
+
+  prove every count in 0..=earlier.size { readings[..count] == earlier[..count] }
+}
+
+// Whether the newest `duration` ticks are all here, with none missing.
+pub fn History.has_window(self, duration: Int) -> Bool {
+  require duration >= 1
+  claim if duration <= @capacity() {
+    result == is_complete(@readings, @readings.size - duration, duration)
+  }
+
+  proof run_is_complete(@readings, duration)
+  duration <= @size()
+}
+
+// Returns the total of the newest `duration` ticks.
+pub fn History.window_total(self, duration: Int) -> i128 {
+  spec from = @readings.size - duration
+
+  require 1 <= duration <= @size()
+  claim from >= 0 and result == total_of(@readings[from..])
+
+  proof stream.size_is_limited(@readings)
+  proof stream.total_is_limited(@readings[from..])
+  prove total_of(@readings[from..]) == total_of(@readings) - total_of(@readings[..from])
+  @sum - @earlier_sums.back(duration)
+}
+
+// The rest of this file is only for the proofs, and is never compiled.
+
+pub spec fn History.capacity(self) -> Int { @earlier_sums.capacity }
+
+// How many readings there have been since the last gap.
+spec fn run_length(readings: [Reading]) -> Int {
+  claim min(readings.size, 1) <= result <= readings.size
+
+  size = readings.size
+  if size < 2 { return size }
+  if readings[size - 1].tick != readings[size - 2].tick + 1 { return 1 }
+  run_length(readings[..size - 1]) + 1
+}
+
+// The newest window is complete just when it fits in the run since the last gap.
+proof fn run_is_complete(readings: [Reading], duration: Int) {
+  require duration >= 1
+  claim is_complete(readings, readings.size - duration, duration)
+    == (duration <= run_length(readings))
+  decreases duration
+
+  if duration > 1 and readings.size > 0 {
+    run_is_complete(readings[..readings.size - 1], duration - 1)
+  }
+}
