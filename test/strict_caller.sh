@@ -9,7 +9,11 @@ trap 'rm -rf "$project"' EXIT
 cd "$project"
 
 head -n 1 "$package/package.stet" > package.stet
-stet add "$package" metrics/sustained
+stet add "$package" metrics/sustained > added.txt 2>&1 || { cat added.txt; exit 1; }
+if grep 'unproved' added.txt; then
+  echo "stet add warns users that the package could panic" >&2
+  exit 1
+fi
 
 mkdir src
 cat > src/main.stet <<'END'
