@@ -1,5 +1,7 @@
 // Follows the backlog that would build if the stream were served at a steady rate.
 
+must not panic
+
 import ./stream { Reading, total_of }
 
 // `current` is what's waiting after the last tick's service, and `peak` is the most that ever was.

@@ -1,5 +1,7 @@
 // Keeps just enough of a stream to total its newest windows.
 
+must not panic
+
 import ./ring { Ring }
 import ./stream { Reading, is_complete, is_in_order, total_of }
 

@@ -1,5 +1,7 @@
 // Finds the record stretch for each duration, from only as much history as the longest one needs.
 
+must not panic
+
 import ./history { History }
 import ./stream { Reading, is_complete, is_in_order, total_of }
 

@@ -1,5 +1,7 @@
 // Keeps the newest few of a series of sums. A Deque would do, but is slower to index.
 
+must not panic
+
 // `slots` grows only as sums arrive, so a huge capacity costs nothing until it's used. Once it's
 // full, `oldest` is the slot that will be overwritten next.
 pub type Ring { pub readonly capacity: Int, slots: List<i128>, oldest: Size }

@@ -3,6 +3,7 @@
 
 pub module
 
+// This covers the inner modules too. Those with guards repeat it, or `stet add` would warn of them.
 must not panic
 must terminate
 
