@@ -74,7 +74,8 @@ panics in your code, so test a length that comes from outside first. The tests s
 - The text of each failure, and which value `new` reports if several are bad.
 - The bytes of memory. History takes none until ticks arrive, never has more room than the longest
   duration needs, and uses the same room again after a gap.
-- That an `add` does no more work for a long duration or a long gap than for a short one.
+- That an `add` does no more work for a long duration or a long gap than for a short one, and that
+  its work grows no faster than the number of durations and rates.
 - That the example above runs in a new project, and prints what its comments say.
 
 The tests also compare the tracker with a plain search of generated streams, and run it on three

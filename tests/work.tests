@@ -25,3 +25,27 @@ test "a long gap makes an add no slower, however much history it drops" {
     < steps_to_add(each(2, 2000), skipped: each(1000, 1 << 60))
     <= steps_to_add(2, skipped: 1)
 }
+
+// Adds some ticks, and returns the steps that the next `add` takes.
+fn steps_after(ticks: Int, durations: [Int], rates: [Int]) -> Int {
+  var tracker = Tracker.new(durations, rates)
+  for tick in 0..ticks { tracker.add(tick, 1) }
+
+  before = steps_so_far()
+  tracker.add(ticks, 9)
+  steps_so_far() - before
+}
+
+fn one_to(last: Int) -> List<Int> { List.filled_by(last, at => at + 1) }
+
+test "an add is no slower when history is nearly full than when it's nearly empty" {
+  expect 0 < steps_after(2000, [2002], [3]) <= steps_after(3, [2002], [3])
+}
+
+test "ten times the durations take at most ten times the work" {
+  expect 0 < steps_after(200, one_to(100), []) <= 10 * steps_after(200, one_to(10), [])
+}
+
+test "ten times the rates take at most ten times the work" {
+  expect 0 < steps_after(200, [], one_to(100)) <= 10 * steps_after(200, [], one_to(10))
+}
