@@ -36,17 +36,7 @@ pub fn RecordBook.add(edit self, reading: Reading) {
   claim @history.readings == readings and @durations() == (old self).durations()
 
   @history.add(reading)
-  for at, edit record in @records {
-    invariant @records.size == (old @records).size
-    invariant every other in 0..@records.size {
-      if other < at {
-        @records[other].duration == (old @records)[other].duration
-          and is_best(@records[other].best, @records[other].duration, readings)
-      } else {
-        @records[other] == (old @records)[other]
-      }
-    }
-
+  for edit record in @records {
     spec before = record
     if @history.has_window(record.duration) {
       total = @history.window_total(record.duration)
