@@ -38,6 +38,7 @@ Ticks and amounts can be any Int. Totals and backlogs are i128s, so they're alwa
 
 Each tick, a backlog gains the amount and loses the rate, and never goes below zero. **During missing
 ticks it stays as it was,** since nobody knows what arrived. If you know that nothing did, add zeros.
+A recommended rate only covers the amounts that were added, so it can be too small for a missed burst.
 
 ## Cost
 An `add` takes time in proportion to the number of durations and rates, however long the durations or
