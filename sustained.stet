@@ -42,15 +42,19 @@ UnlistedDuration is Shown {
   fn text(self) -> Text { "the duration {@duration} isn't one of those being tracked" }
 }
 
-// `backlogs` has an entry for each rate, in the order that they were listed. `readings` is
-// everything that's been added, which only the proofs see, so it takes no memory.
+// `backlogs` has an entry for each rate, in the order that they were listed. `count` is how many
+// amounts there have been. `readings` is everything that's been added, which only the proofs see,
+// so it takes no memory.
 pub type Tracker {
   book: RecordBook,
   pub readonly backlogs: List<Backlog>,
+  pub readonly first_tick: Int?,
   pub readonly last_tick: Int?,
+  count: i128,
   readings: ProofOnly<List<Reading>>,
 }
   claim is_in_order(@readings) and @last_tick == @readings.last()?.tick
+  claim @first_tick == @readings.first()?.tick and @count == @readings.size
   claim @book.history.readings == @readings
   claim every backlog in @backlogs { is_backlog_of(backlog, @readings) }
 
@@ -68,7 +72,9 @@ pub fn Tracker.new(durations: [Int], rates: [Int] = []) -> Tracker fails SetupEr
   Tracker {
     book: RecordBook.new(durations),
     backlogs: rates.map(rate => Backlog { rate }),
+    first_tick: none,
     last_tick: none,
+    count: 0,
     readings: proof_only([]),
   }
 }
@@ -94,7 +100,9 @@ pub fn Tracker.add(edit self, tick: Int, amount: Int) fails OutOfOrder {
 
   // The backlogs are held over a gap. Draining them would assume that nothing arrived in it.
   for edit backlog in @backlogs { backlogs.advance(edit backlog, reading, @readings) }
+  if @first_tick is none { @first_tick = tick }
   @last_tick = tick
+  @count += 1
   @readings = proof_only(@readings + [reading])
 }
 
@@ -139,6 +147,12 @@ pub fn Tracker.recommend(self, buffer: i128) -> Int? {
   }
 
   backlogs.smallest_rate_that_fits(@backlogs, buffer)
+}
+
+// Returns how many of the ticks between the first and the last have no amount.
+pub fn Tracker.missing_ticks(self) -> i128 {
+  (some(first), some(last)) = (@first_tick, @last_tick) else return 0
+  i128(last) - first + 1 - @count
 }
 
 spec fn Tracker.rates(self) -> [Int] { @backlogs.map(backlog => backlog.rate) }
