@@ -10,19 +10,92 @@ import ./stream { Reading, total_of }
 pub data Backlog { rate: Int, current: i128 = 0, peak: i128 = 0, peak_tick: Int? = none }
   where rate >= 0
 
-// Adds one tick's amount, and serves as much as the rate allows.
-pub fn advance(edit backlog: Backlog, reading: Reading, earlier: ProofOnly<List<Reading>>) {
-  // This is a plain `require` so that an importer's proof can rule out an overflow too.
-  require 0 <= backlog.current <= i128.max_value() - Int.max_value()
-  proved require is_backlog_of(backlog, earlier)
-  claim is_backlog_of(backlog, earlier + [reading]) and backlog.rate == old backlog.rate
+// No two amounts share a tick.
+pub type Count = i128 where 0 <= it <= 1 << 64
 
-  // Service that isn't used can't be saved for later.
-  backlog.current = max(backlog.current + reading.amount - backlog.rate, 0)
-  if backlog.current > backlog.peak {
-    backlog.peak = backlog.current
-    backlog.peak_tick = reading.tick
+// How many amounts a stream has had, and what they add up to.
+pub data Tally { count: Count = 0, total: i128 = 0 }
+
+// The most by which a beginning of the stream has outrun a rate, and the tick when it first did. A
+// backlog that's carried in by a join is raised by this much, at that tick.
+pub data Surge { height: i128 = 0, tick: Int? = none }
+
+// Keeps a surge, without the cost of working it out at every tick. Every new surge is a new peak
+// too, and can be worked out from that peak until the queue next runs dry. `is_stale` says that
+// there's been a peak since `noted` was brought up to date.
+pub data Gauge { noted: Surge = Surge {}, is_stale: Bool = false }
+
+pub fn Gauge.surge(self, backlog: Backlog, tally: Tally) -> Surge {
+  if not @is_stale { return @noted }
+  drained = backlog.peak - backlog.current
+  @noted.raised_to(unserved(tally.total + drained, tally.count, backlog.rate), backlog.peak_tick)
+}
+
+// Adds one tick's amount, and serves as much as each rate allows. `tally` is of the earlier
+// amounts.
+pub fn advance(edit backlogs: [Backlog], edit gauges: [Gauge], reading: Reading, tally: Tally) {
+  require gauges.size == backlogs.size
+
+  for at, edit backlog in backlogs {
+    level = backlog.current + reading.amount - backlog.rate
+    if gauges[at].is_stale and level < 0 {
+      gauges[at] = Gauge { noted: gauges[at].surge(backlog, tally) }
+    }
+
+    // Service that isn't used can't be saved for later.
+    backlog.current = at_least_zero(level)
+    if backlog.current > backlog.peak {
+      backlog.peak = backlog.current
+      backlog.peak_tick = reading.tick
+      gauges[at].is_stale = true
+    }
   }
+}
+
+// `max` takes several times the instructions on an i128, and this runs for every rate at every
+// tick.
+fn at_least_zero(level: i128) -> i128 {
+  claim result == max(level, 0)
+
+  level & ~(level >> 127)
+}
+
+// Returns the backlog of one stream followed by another, given what the later one did alone.
+pub fn joined(earlier: Backlog, later: Backlog, surge: Surge, tally: Tally) -> Backlog {
+  // Until the queue first empties, what's carried in moves with the later stream's amounts. From
+  // then on, the backlog is the later stream's own. So it's always the greater of those two.
+  carried = unserved(earlier.current + tally.total, tally.count, earlier.rate)
+  var backlog = Backlog { ..earlier, current: max(carried, later.current) }
+
+  // These are in the order of their ticks, so the earliest of equal peaks is kept.
+  backlog.raise_peak(earlier.current + surge.height, surge.tick)
+  backlog.raise_peak(later.peak, later.peak_tick)
+  backlog
+}
+
+// Returns the surge of one stream followed by another. `tally` is the earlier stream's.
+pub fn Surge.followed_by(self, later: Surge, tally: Tally, rate: Int) -> Surge {
+  @raised_to(unserved(tally.total + later.height, tally.count, rate), later.tick)
+}
+
+fn Backlog.raise_peak(edit self, level: i128, tick: Int?) {
+  if level > @peak {
+    @peak = level
+    @peak_tick = tick
+  }
+}
+
+fn Surge.raised_to(self, height: i128, tick: Int?) -> Surge {
+  if height > @height { Surge { height, tick } } else { self }
+}
+
+// Returns what's left of `total` after `count` ticks of service. It compares first, since a
+// difference that's below zero might not fit in an i128.
+fn unserved(total: i128, count: Count, rate: Int) -> i128 {
+  require rate >= 0
+
+  service = count * rate
+  if total > service { total - service } else { 0 }
 }
 
 pub fn smallest_rate_that_fits(backlogs: [Backlog], buffer: i128) -> Int? {

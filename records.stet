@@ -40,9 +40,7 @@ pub fn RecordBook.add(edit self, reading: Reading) {
     spec before = record
     if @history.has_window(record.duration) {
       total = @history.window_total(record.duration)
-
-      // A tie isn't enough, so the earliest of equal stretches keeps the record.
-      if not (record.best is some(best) and total <= best.total) {
+      if record.is_beaten_by(total) {
         first_tick = reading.tick - (record.duration - 1)
         record.best = Stretch { first_tick, last_tick: reading.tick, total }
       }
@@ -51,6 +49,25 @@ pub fn RecordBook.add(edit self, reading: Reading) {
     proof record_carries_on(before, record, earlier, reading)
   }
 }
+
+// Takes in a book with the same durations, whose stream began after a gap. So no window spans the
+// two, and only the later one's history can be part of another.
+pub fn RecordBook.join(edit self, later: RecordBook) {
+  for at, edit record in @records {
+    if later.records[at].best is some(stretch) and record.is_beaten_by(stretch.total) {
+      record.best = stretch
+    }
+  }
+
+  @history = later.history
+}
+
+// A tie isn't enough, so the earliest of equal stretches keeps the record.
+fn Record.is_beaten_by(self, total: i128) -> Bool {
+  not (@best is some(best) and total <= best.total)
+}
+
+pub fn RecordBook.durations(self) -> List<Int> { @records.map(record => record.duration) }
 
 // The rest of this file is only for the proofs, and is never compiled.
 
@@ -83,8 +100,6 @@ spec fn is_unbeaten(stretch: Stretch, duration: Int, readings: [Reading]) -> Boo
     }
   }
 }
-
-pub spec fn RecordBook.durations(self) -> [Int] { @records.map(record => record.duration) }
 
 // A new reading adds at most one window, so the record only has to be compared with that.
 proof fn record_carries_on(before: Record, after: Record, earlier: [Reading], reading: Reading) {

@@ -7,7 +7,7 @@ pub module
 must not panic
 must terminate
 
-import ./backlogs { absorbs_every_burst, fits, is_backlog_of }
+import ./backlogs { Gauge, Tally, absorbs_every_burst, fits, is_backlog_of }
 import ./records { RecordBook, is_best }
 import ./stream { Reading, is_in_order }
 import ./timeline
@@ -42,19 +42,33 @@ UnlistedDuration is Shown {
   fn text(self) -> Text { "the duration {@duration} isn't one of those being tracked" }
 }
 
-// `backlogs` has an entry for each rate, in the order that they were listed. `count` is how many
-// amounts there have been. `readings` is everything that's been added, which only the proofs see,
-// so it takes no memory.
+// `not_later` is for a first tick that isn't after the earlier tracker's last, and `no_gap` for one
+// that's the very next.
+pub type JoinError = lists_differ | not_later | no_gap
+
+JoinError is Shown {
+  fn text(self) -> Text {
+    match self {
+      :lists_differ => "the trackers don't list the same durations and rates in the same order"
+      :not_later => "the later tracker's first tick isn't after the earlier one's last"
+      :no_gap => "no tick is missing between the trackers, so stretches across them can't be known"
+    }
+  }
+}
+
+// `backlogs` and `gauges` have an entry for each rate, in the order that they were listed.
+// `readings` is everything that's been added, which only the proofs see, so it takes no memory.
 pub type Tracker {
   book: RecordBook,
   pub readonly backlogs: List<Backlog>,
+  gauges: List<Gauge>,
   pub readonly first_tick: Int?,
   pub readonly last_tick: Int?,
-  count: i128,
+  tally: Tally,
   readings: ProofOnly<List<Reading>>,
 }
   claim is_in_order(@readings) and @last_tick == @readings.last()?.tick
-  claim @first_tick == @readings.first()?.tick and @count == @readings.size
+  claim @first_tick == @readings.first()?.tick and @tally.count == @readings.size
   claim @book.history.readings == @readings
   claim every backlog in @backlogs { is_backlog_of(backlog, @readings) }
 
@@ -72,9 +86,10 @@ pub fn Tracker.new(durations: [Int], rates: [Int] = []) -> Tracker fails SetupEr
   Tracker {
     book: RecordBook.new(durations),
     backlogs: rates.map(rate => Backlog { rate }),
+    gauges: List.filled(rates.size, Gauge {}),
     first_tick: none,
     last_tick: none,
-    count: 0,
+    tally: Tally {},
     readings: proof_only([]),
   }
 }
@@ -99,11 +114,39 @@ pub fn Tracker.add(edit self, tick: Int, amount: Int) fails OutOfOrder {
   @book.add(reading)
 
   // The backlogs are held over a gap. Draining them would assume that nothing arrived in it.
-  for edit backlog in @backlogs { backlogs.advance(edit backlog, reading, @readings) }
+  backlogs.advance(edit @backlogs, edit @gauges, reading, @tally)
+  @tally = Tally { count: @tally.count + 1, total: @tally.total + amount }
   if @first_tick is none { @first_tick = tick }
   @last_tick = tick
-  @count += 1
   @readings = proof_only(@readings + [reading])
+}
+
+// Takes in a later tracker, as if its amounts had been added to this one. At least one tick has to
+// be missing between the two. A call that fails changes nothing.
+pub fn Tracker.join(edit self, later: Tracker) fails JoinError {
+  if @book.durations() != later.book.durations() or @rates() != later.rates() { fail :lists_differ }
+  first = later.first_tick else return
+  if @last_tick is some(last) {
+    if first <= last { fail :not_later }
+    if first == last + 1 { fail :no_gap }
+  }
+
+  @book.join(later.book)
+  for at, edit backlog in @backlogs {
+    surge = @gauges[at].surge(backlog, @tally)
+    later_surge = later.gauges[at].surge(later.backlogs[at], later.tally)
+    @gauges[at] = Gauge { noted: surge.followed_by(later_surge, @tally, backlog.rate) }
+    backlog = backlogs.joined(backlog, later.backlogs[at], later_surge, later.tally)
+  }
+
+  @tally = Tally {
+    count: @tally.count + later.tally.count,
+    total: @tally.total + later.tally.total,
+  }
+
+  if @first_tick is none { @first_tick = first }
+  @last_tick = later.last_tick
+  @readings = proof_only(@readings + later.readings)
 }
 
 // Returns the record for each duration, in the order that they were listed.
@@ -152,7 +195,7 @@ pub fn Tracker.recommend(self, buffer: i128) -> Int? {
 // Returns how many of the ticks between the first and the last have no amount.
 pub fn Tracker.missing_ticks(self) -> i128 {
   (some(first), some(last)) = (@first_tick, @last_tick) else return 0
-  i128(last) - first + 1 - @count
+  i128(last) - first + 1 - @tally.count
 }
 
-spec fn Tracker.rates(self) -> [Int] { @backlogs.map(backlog => backlog.rate) }
+fn Tracker.rates(self) -> List<Int> { @backlogs.map(backlog => backlog.rate) }

@@ -1,5 +1,6 @@
 // A program that doesn't catch a failure shows its text to the user, so the words are checked too.
 import sustained { Tracker }
+import ./streams { tracker_of }
 
 fn text_of_failure<E: Shown>(call: fn() fails E) -> Text? {
   call() catch e { return "{e}" }
@@ -32,4 +33,14 @@ test "an unlisted duration's text names it" {
 test "the first bad duration is reported, or else the first bad rate" {
   expect Tracker.new([5, -3, 0, -7], [-2]) fails :duration_below_one(-3)
   expect Tracker.new([5], [0, -2, -1, -9]) fails :negative_rate(-2)
+}
+
+test "a refused join's text gives the reason" {
+  var tracker = tracker_of([5], [], [(10, 1)])
+  expect text_of_failure(() => tracker.join(Tracker.new([4])))
+    == "the trackers don't list the same durations and rates in the same order"
+  expect text_of_failure(() => tracker.join(tracker_of([5], [], [(10, 1)])))
+    == "the later tracker's first tick isn't after the earlier one's last"
+  expect text_of_failure(() => tracker.join(tracker_of([5], [], [(11, 1)])))
+    == "no tick is missing between the trackers, so stretches across them can't be known"
 }

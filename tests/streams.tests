@@ -1,5 +1,5 @@
 // Streams for the other tests to feed to a tracker.
-import sustained { Tracker }
+import sustained { Backlog, Record, Tracker }
 
 pub data Reading { tick: Int, amount: Int }
 
@@ -7,6 +7,32 @@ pub data Reading { tick: Int, amount: Int }
 pub fn feed(edit tracker: Tracker, amounts: [Int?]) {
   for tick, known in amounts {
     if known is some(amount) { tracker.add(tick, amount) }
+  }
+}
+
+// Returns a tracker that's been given each `(tick, amount)`.
+pub fn tracker_of(durations: [Int], rates: [Int], amounts: [(Int, Int)]) -> Tracker {
+  var tracker = Tracker.new(durations, rates)
+  for (tick, amount) in amounts { tracker.add(tick, amount) }
+  tracker
+}
+
+// All that a tracker tells its caller. `best` and `recommend` only read these.
+pub data Answers {
+  records: List<Record>,
+  backlogs: List<Backlog>,
+  first_tick: Int?,
+  last_tick: Int?,
+  missing_ticks: i128,
+}
+
+pub fn answers_of(tracker: Tracker) -> Answers {
+  Answers {
+    records: tracker.records(),
+    backlogs: tracker.backlogs,
+    first_tick: tracker.first_tick,
+    last_tick: tracker.last_tick,
+    missing_ticks: tracker.missing_ticks(),
   }
 }
 

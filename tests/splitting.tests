@@ -1,0 +1,53 @@
+// Splits a stream among trackers, and compares the result with one tracker that was fed all of it.
+import sustained { Tracker }
+import ./streams { Small, answers_of }
+
+type Short = Int where 1 <= it <= 5
+type Slow = Int where 0 <= it <= 5
+
+// The trackers are kept in a stack, so joins are grouped in every way.
+type Step = burst(Small, Small, Small) | small(Small) | large(Int) | skip | begin_another | join
+type Steps = List<Step> where it.size <= 40
+
+// `whole` is given every amount from `tracker`'s first on, and is never joined.
+type Piece { tracker: Tracker, whole: Tracker }
+
+fn join_last_two(edit pieces: List<Piece>) {
+  later = pieces.pop() else panic("there are two pieces")
+  edit piece = pieces[pieces.size - 1]
+  piece.tracker.join(later.tracker)
+  expect answers_of(piece.tracker) == answers_of(piece.whole)
+}
+
+test "however a stream is split, the answers are one tracker's" (
+  durations: [Short; 2],
+  rates: [Slow; 3],
+  steps: Steps,
+) {
+  empty = Tracker.new(durations.map(duration => Int(duration)), rates.map(rate => Int(rate)))
+  var pieces: List<Piece> = [Piece { tracker: empty, whole: empty }], tick = -20
+  for step in steps {
+    var amounts = List<Int>()
+    match step {
+      :burst(a, b, c) => amounts = [a, b, c]
+      :small(amount) => amounts = [amount]
+      :large(amount) => amounts = [amount]
+      :skip => tick += 1
+      :begin_another => {
+        pieces.push(Piece { tracker: empty, whole: empty })
+        tick += 1
+      }
+      :join => if pieces.size > 1 { join_last_two(edit pieces) }
+    }
+
+    for amount in amounts {
+      for edit piece in pieces { piece.whole.add(tick, amount) }
+      edit newest = pieces[pieces.size - 1]
+      newest.tracker.add(tick, amount)
+      expect answers_of(newest.tracker) == answers_of(newest.whole)
+      tick += 1
+    }
+  }
+
+  while pieces.size > 1 { join_last_two(edit pieces) }
+}
