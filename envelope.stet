@@ -1,0 +1,59 @@
+// Wraps a save's contents, so that other bytes, a later format and damage can be told apart.
+//
+// A save is the mark, its format (4 bytes), its whole size (8), the contents, and a CRC-32 (4) of
+// all that's between the mark and itself. Numbers are big-endian. Every later format has to keep
+// this envelope, or this release would call its saves damaged.
+
+must not panic
+
+import crc
+
+const mark = "SUSTAIND"
+const format = 1
+const format_at = 8
+const size_at = 12
+const contents_at = 20
+const checksum_size = 4
+
+pub type RestoreError = not_a_save | later_format | damaged
+
+RestoreError is Shown {
+  fn text(self) -> Text {
+    match self {
+      :not_a_save => "these bytes aren't a saved tracker"
+      :later_format => "this save is in a later format than this release can read"
+      :damaged => "this save is damaged"
+    }
+  }
+}
+
+pub fn wrap(contents: [u8]) -> List<u8> {
+  var save = copy mark.bytes
+  save.put_be32(format)
+  save.put_be64(u64(contents_at + contents.size + checksum_size))
+  save.extend(contents)
+  save.put_be32(crc.crc32(0, save[format_at..]))
+  save
+}
+
+pub fn unwrap(save: [u8]) -> [u8] fails RestoreError {
+  is_marked = save.starts_with(mark)
+  if not is_intact(save) {
+    is_cut_in_mark = not save.is_empty() and mark.bytes.starts_with(save)
+    fail if is_marked or is_cut_in_mark { :damaged } else { :not_a_save }
+  }
+
+  // The checksum leaves out the mark, so that a save with a damaged mark is still known for one.
+  if not is_marked { fail :damaged }
+  if save.be32(format_at) is some(found) and found > format { fail :later_format }
+  if save.be32(format_at) != format { fail :damaged }
+  save[contents_at..save.size - checksum_size]
+}
+
+// The size catches every cut or addition, and the checksum every change to one byte.
+fn is_intact(save: [u8]) -> Bool {
+  checksum_at = save.size - checksum_size
+  checksum_at >= contents_at
+    and save.be64(size_at) == u64(save.size)
+    and save.be32(checksum_at) == crc.crc32(0, save[format_at..checksum_at])
+}
