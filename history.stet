@@ -32,6 +32,18 @@ pub fn History.new(capacity: Int) -> History {
   History { last_tick: none, sum: 0, earlier_sums: Ring.new(capacity), readings: proof_only([]) }
 }
 
+// Returns a history of one unbroken run of amounts, which ends at `last_tick`.
+pub fn History.of_run(capacity: Int, amounts: [Int], last_tick: Int) -> History {
+  require capacity >= 0 and i128(last_tick) - amounts.size + 1 >= Int.min_value()
+
+  var history = History.new(capacity)
+  for at, amount in amounts {
+    history.add(Reading { tick: last_tick - (amounts.size - 1 - at), amount })
+  }
+
+  history
+}
+
 pub fn History.size(self) -> Size { @earlier_sums.size() }
 
 // Whether every tick so far is before this one.
@@ -80,6 +92,18 @@ pub fn History.window_total(self, duration: Int) -> i128 {
   proof stream.total_is_limited(@readings[from..])
   prove total_of(@readings[from..]) == total_of(@readings) - total_of(@readings[..from])
   @sum - @earlier_sums.back(duration)
+}
+
+// Returns the amounts that are held, oldest first.
+pub fn History.amounts(self) -> List<Int> {
+  List.filled_by(@size(), at => @amount_back(@size() - at))
+}
+
+// Counts back from the end, where 1 is the newest amount.
+fn History.amount_back(self, steps: Int) -> Int {
+  require 1 <= steps <= @size()
+
+  Int(@window_total(steps) - if steps == 1 { 0 } else { @window_total(steps - 1) })
 }
 
 // The rest of this file is only for the proofs, and is never compiled.

@@ -28,6 +28,15 @@ pub fn RecordBook.new(durations: [Int]) -> RecordBook {
   }
 }
 
+// Returns a book that goes on from these records, and from the amounts that led up to `last_tick`.
+pub fn RecordBook.resume(take records: List<Record>, amounts: [Int], last_tick: Int) -> RecordBook {
+  RecordBook { history: History.of_run(longest_duration(records), amounts, last_tick), records }
+}
+
+pub fn longest_duration(records: [Record]) -> Int {
+  records.map(record => record.duration).max() else 0
+}
+
 pub fn RecordBook.add(edit self, reading: Reading) {
   spec earlier = (old @history).readings
   spec readings = earlier + [reading]

@@ -7,7 +7,10 @@ pub module
 must not panic
 must terminate
 
-import ./backlogs { Gauge, Tally, absorbs_every_burst, fits, is_backlog_of }
+import bytes
+import ./backlogs { Gauge, Surge, Tally, absorbs_every_burst, fits, is_backlog_of }
+import ./contents { Contents, Queue }
+import ./envelope
 import ./records { RecordBook, is_best }
 import ./stream { Reading, is_in_order }
 import ./timeline
@@ -16,6 +19,7 @@ pub type Stretch = records.Stretch
 pub type Record = records.Record
 pub type Backlog = backlogs.Backlog
 pub type Timeline = timeline.Timeline
+pub type RestoreError = envelope.RestoreError
 
 pub type SetupError = duration_below_one(Int) | negative_rate(Int)
 
@@ -134,7 +138,7 @@ pub fn Tracker.join(edit self, later: Tracker) fails JoinError {
   @book.join(later.book)
   for at, edit backlog in @backlogs {
     surge = @gauges[at].surge(backlog, @tally)
-    later_surge = later.gauges[at].surge(later.backlogs[at], later.tally)
+    later_surge = later.surge(at)
     @gauges[at] = Gauge { noted: surge.followed_by(later_surge, @tally, backlog.rate) }
     backlog = backlogs.joined(backlog, later.backlogs[at], later_surge, later.tally)
   }
@@ -147,6 +151,42 @@ pub fn Tracker.join(edit self, later: Tracker) fails JoinError {
   if @first_tick is none { @first_tick = first }
   @last_tick = later.last_tick
   @readings = proof_only(@readings + later.readings)
+}
+
+// Returns the tracker's state as bytes, for the caller to store.
+pub fn Tracker.save(self) -> List<u8> { envelope.wrap(bytes.encode(@contents())) }
+
+// Returns the tracker that was saved as these bytes, ready to carry on.
+pub fn Tracker.restore(save: [u8]) -> Tracker fails RestoreError {
+  saved = bytes.try_decode<Contents>(envelope.unwrap(save)) else fail :damaged
+  Tracker.of_contents(saved)
+}
+
+fn Tracker.contents(self) -> Contents {
+  Contents {
+    records: @book.records,
+    queues: List.filled_by(@backlogs.size, at => Queue {
+      backlog: @backlogs[at],
+      surge: @surge(at),
+    }),
+    first_tick: @first_tick,
+    last_tick: @last_tick,
+    tally: @tally,
+    amounts: @book.history.amounts(),
+  }
+}
+
+fn Tracker.of_contents(take saved: Contents) -> Tracker {
+  Tracker {
+    // A tracker with no last tick has no amounts to date by it.
+    book: RecordBook.resume(saved.records, saved.amounts, saved.last_tick else 0),
+    backlogs: saved.queues.map(queue => queue.backlog),
+    gauges: saved.queues.map(queue => Gauge { noted: queue.surge }),
+    first_tick: saved.first_tick,
+    last_tick: saved.last_tick,
+    tally: saved.tally,
+    readings: proof_only([]),
+  }
 }
 
 // Returns the record for each duration, in the order that they were listed.
@@ -199,3 +239,9 @@ pub fn Tracker.missing_ticks(self) -> i128 {
 }
 
 fn Tracker.rates(self) -> List<Int> { @backlogs.map(backlog => backlog.rate) }
+
+fn Tracker.surge(self, at: Int) -> Surge {
+  require 0 <= at < @backlogs.size
+
+  @gauges[at].surge(@backlogs[at], @tally)
+}

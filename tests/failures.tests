@@ -1,5 +1,5 @@
 // A program that doesn't catch a failure shows its text to the user, so the words are checked too.
-import sustained { Tracker }
+import sustained { RestoreError, Tracker }
 import ./streams { tracker_of }
 
 fn text_of_failure<E: Shown>(call: fn() fails E) -> Text? {
@@ -43,4 +43,11 @@ test "a refused join's text gives the reason" {
     == "the later tracker's first tick isn't after the earlier one's last"
   expect text_of_failure(() => tracker.join(tracker_of([5], [], [(11, 1)])))
     == "no tick is missing between the trackers, so stretches across them can't be known"
+}
+
+test "a refused save's text says what's wrong with it" {
+  expect "{RestoreError.not_a_save}" == "these bytes aren't a saved tracker"
+  expect "{RestoreError.later_format}"
+    == "this save is in a later format than this release can read"
+  expect "{RestoreError.damaged}" == "this save is damaged"
 }

@@ -6,10 +6,18 @@ type Short = Int where 1 <= it <= 5
 type Slow = Int where 0 <= it <= 5
 
 // The trackers are kept in a stack, so joins are grouped in every way.
-type Step = burst(Small, Small, Small) | small(Small) | large(Int) | skip | begin_another | join
+type Step =
+  | burst(Small, Small, Small)
+  | small(Small)
+  | large(Int)
+  | skip
+  | restart
+  | begin_another
+  | join
+
 type Steps = List<Step> where it.size <= 40
 
-// `whole` is given every amount from `tracker`'s first on, and is never joined.
+// `whole` is given every amount from `tracker`'s first on, and is never saved or joined.
 type Piece { tracker: Tracker, whole: Tracker }
 
 fn join_last_two(edit pieces: List<Piece>) {
@@ -33,6 +41,7 @@ test "however a stream is split, the answers are one tracker's" (
       :small(amount) => amounts = [amount]
       :large(amount) => amounts = [amount]
       :skip => tick += 1
+      :restart => for edit piece in pieces { piece.tracker = Tracker.restore(piece.tracker.save()) }
       :begin_another => {
         pieces.push(Piece { tracker: empty, whole: empty })
         tick += 1

@@ -1,0 +1,22 @@
+// What a save holds. Later releases have to read it, so saved/ records these types' layout, and
+// tests/saving.tests has a save that was written by each format.
+
+must not panic
+
+import bytes { Bytes }
+import ./backlogs { Backlog, Surge, Tally }
+import ./records { Record }
+
+pub data Queue { backlog: Backlog, surge: Surge }
+
+// `amounts` is the history, oldest first. Its last amount is `last_tick`'s.
+pub data Contents {
+  records: List<Record>,
+  queues: List<Queue>,
+  first_tick: Int?,
+  last_tick: Int?,
+  tally: Tally,
+  amounts: List<Int>,
+}
+
+pub Contents is Bytes

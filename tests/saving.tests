@@ -1,0 +1,112 @@
+import codec
+import sustained { Backlog, OutOfOrder, Stretch, Tracker }
+import ./streams { answers_of, tracker_of }
+
+fn restarted(tracker: Tracker) -> Tracker { Tracker.restore(tracker.save()) }
+
+fn two_amounts() -> Tracker { tracker_of([1, 3], [4, 6, 9], [(0, 2), (1, 9)]) }
+
+test "a stretch can span a save, and backlogs go on" {
+  var tracker = restarted(two_amounts())
+  for (tick, amount) in [(2, 7), (3, 1), (4, 3), (6, 8)] { tracker.add(tick, amount) }
+  expect tracker.best(3) == Stretch { first_tick: 0, last_tick: 2, total: 18 }
+  expect tracker.best(1) == Stretch { first_tick: 1, last_tick: 1, total: 9 }
+  expect tracker.backlogs[0] == Backlog { rate: 4, current: 8, peak: 8, peak_tick: 2 }
+  expect tracker.recommend(5) == 6
+  expect tracker.first_tick == 0 and tracker.missing_ticks() == 1
+}
+
+test "after a restore, ticks still have to rise, and an old record wins a tie" {
+  var tracker = restarted(tracker_of([2], [], [(0, 5), (1, 5)]))
+  expect tracker.add(1, 9) fails OutOfOrder { tick: 1, last_tick: 1 }
+  tracker.add(2, 5)
+  tracker = restarted(tracker)
+  tracker.add(4, 100)
+  expect tracker.best(2) == Stretch { first_tick: 0, last_tick: 1, total: 10 }
+}
+
+test "the lists come back in their order, with or without any amounts" {
+  tracker = each(
+    Tracker.new([]),
+    Tracker.new([3, 1, Int.max_value(), 3], [9, 0, Int.max_value(), 9]),
+    tracker_of([], [], [(Int.min_value(), 1), (7, 1)]),
+    tracker_of([2, 1], [9, 0], [(Int.min_value(), Int.min_value()), (Int.min_value() + 1, 1)]),
+  )
+
+  expect answers_of(restarted(tracker)) == answers_of(tracker)
+}
+
+test "a save that's cut short, lengthened or has any one byte changed is refused" {
+  set_time_limit(120s)
+  save = two_amounts().save()
+  expect Tracker.restore(each("", "hello")) fails :not_a_save
+  for size in 1..save.size { expect Tracker.restore(save[..size]) fails :damaged }
+  expect Tracker.restore(save + [0]) fails :damaged
+
+  var changed = copy save
+  for at, byte in save {
+    for flipped in 1..=255 {
+      changed[at] = byte ^ u8(flipped)
+      expect Tracker.restore(changed) fails :damaged
+    }
+
+    changed[at] = byte
+  }
+}
+
+test "restored trackers join the same in either grouping" {
+  var a = restarted(tracker_of([2], [3], [(0, 6), (1, 6)]))
+  var b = restarted(tracker_of([2], [3], [(5, 1), (6, 1)]))
+  c = restarted(tracker_of([2], [3], [(9, 6), (10, 6)]))
+  if each(true, false) {
+    a.join(b)
+    a.join(c)
+  } else {
+    b.join(c)
+    a.join(b)
+  }
+
+  expect a.best(2) == Stretch { first_tick: 0, last_tick: 1, total: 12 }
+  expect a.backlogs == [Backlog { rate: 3, current: 8, peak: 8, peak_tick: 10 }]
+  expect a.missing_ticks() == 5
+}
+
+test "the largest amounts at the farthest ticks are joined and saved exactly" {
+  low = Int.min_value()
+  high = Int.max_value()
+  var joined = tracker_of([1], [0], [(low, high)])
+  joined.join(tracker_of([1], [0], [(high, high)]))
+
+  tracker = restarted(joined)
+  twice: i128 = 18446744073709551614
+  expect tracker.best(1) == Stretch { first_tick: low, last_tick: low, total: high }
+  expect tracker.backlogs == [Backlog { rate: 0, current: twice, peak: twice, peak_tick: high }]
+  expect tracker.missing_ticks() == twice
+}
+
+// Users have saves like this one. Never change it, and add another for each new format.
+const format_1: List<Text> = [
+  "5355535441494e440000000100000000000000d786ed44997ddf8fb692bea0d5a1ed022c01feff822d9645e462",
+  "001f28010000000000800508a3023814add283df8f2d96d5a1211ffeffffffffffff7f230383df8f2d96d5a123",
+  "1fffffffffffffff7f2301e01864a202eaa2a9c882f26bff6e2262001ff4ffffffffffffff844c2a0d2ce432bf",
+  "622262001ff4ffffffffffffff0562001f0f0100000000008082f26bff6e2262001ffeffffffffffffff844c2a",
+  "0d2ce432bf622262001ffeffffffffffffff0062001f280100000000008023a0535387",
+]
+
+test "a save in the first format opens, and carries on" {
+  high = Int.max_value()
+  amounts = [(-4, high), (-3, high), (-2, Int.min_value()), (7, 300), (8, -2)]
+  var opened = Tracker.restore(codec.from_hex(format_1.join("")) else panic("it's hex"))
+  var fed = tracker_of([3, 1, 100], [5, 0], amounts)
+  expect answers_of(opened) == answers_of(fed)
+
+  // Joining it on reads its surges, and adding to it reads its history.
+  var earlier = tracker_of([3, 1, 100], [5, 0], [(-9, 50)])
+  earlier.join(opened)
+  expect earlier.backlogs[0].peak == i128(high) * 2 + 35 and earlier.backlogs[0].peak_tick == -3
+
+  opened.add(9, high)
+  fed.add(9, high)
+  expect answers_of(opened) == answers_of(fed)
+  expect opened.best(3) == Stretch { first_tick: 7, last_tick: 9, total: i128(high) + 298 }
+}
