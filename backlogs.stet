@@ -16,6 +16,19 @@ pub type Count = i128 where 0 <= it <= 1 << 64
 // How many amounts a stream has had, and what they add up to.
 pub data Tally { count: Count = 0, total: i128 = 0 }
 
+// Whether there could be this many amounts, with this total, from `first_tick` to `last_tick`.
+pub fn Tally.is_in_range(self, first_tick: Int?, last_tick: Int?) -> Bool {
+  has_room = match (first_tick, last_tick) {
+    (none, none) => @count == 0
+    (some(first), some(last)) => 1 <= @count <= i128(last) - first + 1
+    else => false
+  }
+
+  has_room and @count * Int.min_value() <= @total <= @greatest_total()
+}
+
+fn Tally.greatest_total(self) -> i128 { @count * Int.max_value() }
+
 // The most by which a beginning of the stream has outrun a rate, and the tick when it first did. A
 // backlog that's carried in by a join is raised by this much, at that tick.
 pub data Surge { height: i128 = 0, tick: Int? = none }
@@ -29,6 +42,12 @@ pub fn Gauge.surge(self, backlog: Backlog, tally: Tally) -> Surge {
   if not @is_stale { return @noted }
   drained = backlog.peak - backlog.current
   @noted.raised_to(unserved(tally.total + drained, tally.count, backlog.rate), backlog.peak_tick)
+}
+
+// Whether this many amounts could have built up a backlog and a surge that are this large.
+pub fn is_in_range(backlog: Backlog, surge: Surge, tally: Tally) -> Bool {
+  0 <= backlog.current <= backlog.peak <= tally.greatest_total()
+    and 0 <= surge.height <= tally.greatest_total()
 }
 
 // Adds one tick's amount, and serves as much as each rate allows. `tally` is of the earlier

@@ -20,3 +20,11 @@ pub data Contents {
 }
 
 pub Contents is Bytes
+
+// Whether every number is one that the ticks could have brought about. This is what keeps a forgery
+// from overflowing a later call. It doesn't show that the numbers agree with one another.
+pub fn Contents.is_in_range(self) -> Bool {
+  @tally.is_in_range(@first_tick, @last_tick)
+    and @amounts.size <= min(@tally.count, records.longest_duration(@records))
+    and @queues.all(queue => backlogs.is_in_range(queue.backlog, queue.surge, @tally))
+}

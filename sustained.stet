@@ -159,6 +159,7 @@ pub fn Tracker.save(self) -> List<u8> { envelope.wrap(bytes.encode(@contents()))
 // Returns the tracker that was saved as these bytes, ready to carry on.
 pub fn Tracker.restore(save: [u8]) -> Tracker fails RestoreError {
   saved = bytes.try_decode<Contents>(envelope.unwrap(save)) else fail :damaged
+  if not saved.is_in_range() { fail :damaged }
   Tracker.of_contents(saved)
 }
 

@@ -1,0 +1,89 @@
+// Forged saves, which have the right checksum. They're made here, where the format can be seen.
+import sim
+
+fn genuine() -> Contents {
+  var tracker = Tracker.new([3, 1], [4, 0])
+  for (tick, amount) in [(0, 2), (1, 9), (5, 7), (6, 1)] { tracker.add(tick, amount) }
+  tracker.contents()
+}
+
+fn forged(saved: Contents) -> List<u8> { envelope.wrap(bytes.encode(saved)) }
+
+// Makes every call on a tracker, none of which may panic. What it then saves has to open.
+fn use_all(tracker: Tracker) {
+  var before = Tracker.new(tracker.book.durations(), tracker.rates()), after = copy before
+  amount = each(Int.min_value(), Int.max_value())
+  before.add(Int.min_value(), amount)
+  after.add(Int.max_value(), amount)
+
+  before.join(tracker) catch _ { before = tracker }
+  if before.last_tick is some(last) and last < Int.max_value() { before.add(last + 1, amount) }
+  before.join(after) catch _ {}
+  _ = before.recommend(0)
+  expect before.missing_ticks() >= 0
+  expect Tracker.restore(before.save()).contents() == before.contents()
+}
+
+test "a forgery whose numbers are out of range is refused" {
+  var saved = genuine()
+  too_much = i128(Int.max_value()) * 4 + 1
+  match each(0..13) {
+    0 => saved.first_tick = none
+    1 => saved.last_tick = none
+    2 => saved.first_tick = 4
+    3 => saved.tally = Tally {}
+    4 => saved.tally.total = too_much
+    5 => saved.tally.total = i128(Int.min_value()) * 4 - 1
+    6 => saved.amounts = [1, 1, 1, 1]
+    7 => saved.tally.count = 1
+    8 => saved.queues[1].backlog.current = -1
+    9 => saved.queues[1].backlog.current = saved.queues[1].backlog.peak + 1
+    10 => saved.queues[1].backlog.peak = too_much
+    11 => saved.queues[1].surge.height = -1
+    else => saved.queues[1].surge.height = too_much
+  }
+
+  expect Tracker.restore(forged(saved)) fails :damaged
+}
+
+test "a forgery with every number at a limit overflows no later call" {
+  margin = each(0, 3)
+  count = (i128(1) << 64) - 2 * margin
+  most = count * Int.max_value()
+  rate = each(0, Int.max_value())
+  backlog = Backlog { rate, current: each(0, most), peak: most }
+  saved = Contents {
+    ..genuine(),
+    queues: [Queue { backlog, surge: Surge { height: each(0, most) } }],
+    first_tick: Int.min_value() + margin,
+    last_tick: Int.max_value() - margin,
+    tally: Tally { count, total: each(count * Int.min_value(), most) },
+    amounts: [Int.min_value(), Int.min_value(), Int.max_value()],
+  }
+
+  use_all(Tracker.restore(forged(saved)))
+}
+
+test "contents with any bytes changed are refused, or are safe to use" (changes: [(u8, u8); 2]) {
+  var changed = bytes.encode(genuine())
+  for (at, byte) in changes { changed[Int(at) % changed.size] = byte }
+  tracker = Tracker.restore(envelope.wrap(changed)) catch :damaged { return }
+  use_all(tracker)
+}
+
+// These bytes begin a list, a list of records and a list of numbers, each of 2^24 items.
+const huge_lists: List<List<u8>> = [[123, 0, 0, 0, 1], [187, 0, 0, 0, 1], [239, 27, 0, 0, 0, 1]]
+
+test "a forged length takes no more memory than the bytes could fill" {
+  encoded = bytes.encode(genuine())
+  for at in 0..encoded.size {
+    for list in huge_lists {
+      save = envelope.wrap(concat([encoded[..at], list, encoded[at + 1..]]))
+      taken = sim.bytes_allocated(() => {
+        _ = Tracker.restore(save) catch :damaged { return }
+      })
+
+      expect taken <= 20 * save.size
+    }
+  }
+}
