@@ -1,4 +1,5 @@
-// Feeds a tracker three million ticks, with efforts planted in them whose totals are known.
+// Feeds a tracker three million ticks, with efforts planted in them whose totals are known. It's
+// also fed them in two pieces, which are saved, restored and joined.
 import sustained { Stretch, Tracker }
 
 const ticks = 3_000_000
@@ -15,12 +16,16 @@ fn amount_at(tick: Int) -> Int {
   }
 }
 
-fn main() {
+fn tracker_of(from: Int, to: Int) -> Tracker {
   var tracker = Tracker.new([200, 300, longest, ticks], [50, 1, 40])
-  for tick in 0..ticks {
+  for tick in from..to {
     if tick != missing_tick { tracker.add(tick, amount_at(tick)) }
   }
 
+  tracker
+}
+
+fn check(tracker: Tracker) {
   both_efforts = longest + 600 * 39
   bests: List<Stretch?> = [
     Stretch { first_tick: 1_199_800, last_tick: 1_199_999, total: 200 * 50 },
@@ -34,4 +39,20 @@ fn main() {
   peaks: List<i128> = [0, 400 * 49 + 600 * 39, 400 * 10]
   if tracker.backlogs.map(backlog => backlog.peak) != peaks { panic("the peaks are wrong") }
   if tracker.recommend(4000) != 40 or tracker.recommend(3999) != 50 { panic("the rate is wrong") }
+  if tracker.first_tick != 0 or tracker.missing_ticks() != 1 { panic("the coverage is wrong") }
+}
+
+fn main() {
+  check(tracker_of(0, ticks))
+
+  // The second piece is saved in the middle of an effort, and carries on after the join.
+  saved_at = 2_000_100
+  var joined = Tracker.restore(tracker_of(0, missing_tick).save())
+  joined.join(Tracker.restore(tracker_of(missing_tick, saved_at).save()))
+  for tick in saved_at..ticks { joined.add(tick, amount_at(tick)) }
+  check(joined)
+
+  var steady = Tracker.new([60], [5])
+  for tick in 0..1_000_000 { steady.add(tick, 7) }
+  if steady.save().size >= 2000 { panic("the save grew with the stream") }
 }

@@ -94,3 +94,56 @@ test "a tracker with no durations takes no memory for its ticks" {
   var tracker = Tracker.new([], [3])
   expect bytes_to_add(edit tracker, 0, 1000) == 0
 }
+
+// This allows for the lists of one duration and one rate.
+const fixed_bytes = 500
+
+test "a restored history takes just the room that the longest duration needs" {
+  longest = each(1025, 1200)
+  held = each(1, 700, 5000)
+  var tracker = Tracker.new([longest], [3])
+  _ = bytes_to_add(edit tracker, 0, held)
+  save = tracker.save()
+
+  // The amounts are read into a list of Ints first, which is then freed.
+  read_bytes = min(held, longest) * 8
+  taken = sim.bytes_allocated(() => { tracker = Tracker.restore(save) }) - read_bytes
+  expect taken + bytes_to_add(edit tracker, held, 5000) <= longest * entry_bytes + fixed_bytes
+}
+
+test "restoring takes no more memory for a long duration than for a short one" {
+  var tracker = Tracker.new([each(3, 1_000_000_000, Int.max_value())], [3])
+  _ = bytes_to_add(edit tracker, 0, 3)
+  save = tracker.save()
+  expect sim.bytes_allocated(() => { _ = Tracker.restore(save) }) <= fixed_bytes
+}
+
+test "a joined history takes just the room that the longest duration needs" {
+  longest = each(1025, 1200)
+  held = each(1, 700, 5000)
+  var tracker = Tracker.new([longest], [3]), later = copy tracker
+  _ = bytes_to_add(edit later, 10, held)
+  tracker.add(0, 1)
+
+  taken = sim.bytes_allocated(() => tracker.join(later))
+  expect taken + bytes_to_add(edit tracker, 10 + held, 5000) <= longest * entry_bytes + fixed_bytes
+}
+
+test "a save takes 8 bytes a tick of history at most, and a little for each duration and rate" {
+  listed = each(0, 1, 50)
+  held = each(0, 1, 300)
+  durations = List.filled_by(listed, at => if at == 0 { 300 } else { at })
+  var tracker = Tracker.new(durations, List.filled_by(listed, at => at))
+  tracker.add(Int.min_value(), Int.max_value())
+  for at in 0..held {
+    tracker.add(Int.max_value() - held + at, Int.max_value() - at)
+  }
+
+  expect tracker.save().size <= 8 * max(held, 1) + 150 + listed * (60 + 120)
+}
+
+test "a save of three amounts is small, however long the duration" {
+  var tracker = Tracker.new([1_000_000_000], [5])
+  for tick in 0..3 { tracker.add(tick, 7) }
+  expect tracker.save().size < 2000
+}

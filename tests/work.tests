@@ -1,4 +1,4 @@
-// Counts the steps that an `add` takes, which unlike its time are the same on every run.
+// Counts the steps that a call takes, which unlike its time are the same on every run.
 import runtime
 import sustained { Tracker }
 
@@ -48,4 +48,27 @@ test "ten times the durations take at most ten times the work" {
 
 test "ten times the rates take at most ten times the work" {
   expect 0 < steps_after(200, [], one_to(100)) <= 10 * steps_after(200, [], one_to(10))
+}
+
+// Returns the steps that it takes to save a tracker of these ticks, restore it and join it on.
+fn steps_to_put_together(ticks: Int, durations: [Int], rates: [Int]) -> Int {
+  var earlier = Tracker.new(durations, rates), later = copy earlier
+  earlier.add(Int.min_value(), 9)
+  for tick in 0..ticks { later.add(tick, 1) }
+
+  before = steps_so_far()
+  earlier.join(Tracker.restore(later.save()))
+  steps_so_far() - before
+}
+
+test "a hundred times the stream takes about the same work to save, restore and join" {
+  expect 0
+    < steps_to_put_together(5000, [20], [0])
+    <= steps_to_put_together(50, [20], [0]) * 11 / 10
+}
+
+test "ten times the history or the lists take about ten times that work at most" {
+  expect steps_to_put_together(2000, [2000], []) <= 11 * steps_to_put_together(200, [200], [])
+  expect steps_to_put_together(3, one_to(500), []) <= 11 * steps_to_put_together(3, one_to(50), [])
+  expect steps_to_put_together(3, [], one_to(500)) <= 11 * steps_to_put_together(3, [], one_to(50))
 }
