@@ -3,11 +3,12 @@
 must not panic
 
 import ./ring { Ring }
-import ./stream { Reading, is_complete, is_in_order, total_of }
+import ./stream { Reading, is_apart, is_complete, is_in_order, total_of }
 
 // `sum` is the total of every amount so far. `earlier_sums` has what it was just before each of the
-// newest ticks since the last gap, so a window's total takes one subtraction. `readings` is the
-// whole stream, which only the proofs see.
+// newest ticks since the last gap, so a window's total takes one subtraction. `readings` is all
+// that this history was given, which only the proofs see. After a restore or a join, that's just
+// the end of the stream.
 //
 // These rules are claims on the type, and not a `proved require` on each method, because an
 // importer can't rule out an overflow by one of those.
@@ -35,9 +36,16 @@ pub fn History.new(capacity: Int) -> History {
 // Returns a history of one unbroken run of amounts, which ends at `last_tick`.
 pub fn History.of_run(capacity: Int, amounts: [Int], last_tick: Int) -> History {
   require capacity >= 0 and i128(last_tick) - amounts.size + 1 >= Int.min_value()
+  claim result.capacity() == capacity and result.goes_up_to(last_tick)
+  claim if amounts.size <= capacity { result.holds(amounts) }
 
   var history = History.new(capacity)
   for at, amount in amounts {
+    invariant history.capacity() == capacity and history.readings.size == at
+    invariant history.size() == min(at, capacity)
+    invariant if at > 0 { history.last_tick == last_tick - (amounts.size - at) }
+    invariant every done in 0..at { history.readings[done].amount == amounts[done] }
+
     history.add(Reading { tick: last_tick - (amounts.size - 1 - at), amount })
   }
 
@@ -57,6 +65,7 @@ pub fn History.add(edit self, reading: Reading) {
 
   require @is_before(reading.tick)
   claim @readings == readings and @capacity() == (old self).capacity()
+  claim @size() <= (old self).size() + 1
 
   // Forgetting the history keeps any window from reaching across the gap.
   if @last_tick is some(previous) and reading.tick > previous + 1 { @earlier_sums.clear() }
@@ -96,12 +105,15 @@ pub fn History.window_total(self, duration: Int) -> i128 {
 
 // Returns the amounts that are held, oldest first.
 pub fn History.amounts(self) -> List<Int> {
+  claim @holds(result)
+
   List.filled_by(@size(), at => @amount_back(@size() - at))
 }
 
 // Counts back from the end, where 1 is the newest amount.
 fn History.amount_back(self, steps: Int) -> Int {
   require 1 <= steps <= @size()
+  claim result == @readings[@readings.size - steps].amount
 
   Int(@window_total(steps) - if steps == 1 { 0 } else { @window_total(steps - 1) })
 }
@@ -109,6 +121,25 @@ fn History.amount_back(self, steps: Int) -> Int {
 // The rest of this file is only for the proofs, and is never compiled.
 
 pub spec fn History.capacity(self) -> Int { @earlier_sums.capacity }
+
+pub spec fn History.goes_up_to(self, tick: Int?) -> Bool {
+  @last_tick is none or @last_tick == tick
+}
+
+pub spec fn History.holds(self, amounts: [Int]) -> Bool {
+  amounts.size == @size() and every at in 0..@size() {
+    amounts[at] == @readings[@readings.size - @size() + at].amount
+  }
+}
+
+// Whether this holds just what a history that was given all of these readings would.
+pub spec fn History.is_end_of(self, readings: [Reading]) -> Bool {
+  @goes_up_to(readings.last()?.tick)
+    and @size() == min(run_length(readings), @capacity())
+    and every age in 0..@size() {
+      @readings[@readings.size - 1 - age].amount == readings[readings.size - 1 - age].amount
+    }
+}
 
 // How many readings there have been since the last gap.
 spec fn run_length(readings: [Reading]) -> Int {
@@ -129,5 +160,67 @@ proof fn run_is_complete(readings: [Reading], duration: Int) {
 
   if duration > 1 and readings.size > 0 {
     run_is_complete(readings[..readings.size - 1], duration - 1)
+  }
+}
+
+pub proof fn end_carries_on(before: History, after: History, earlier: [Reading], reading: Reading) {
+  require before.is_end_of(earlier)
+  require after.readings == before.readings + [reading] and after.capacity() == before.capacity()
+  claim after.is_end_of(earlier + [reading])
+
+  prove (earlier + [reading])[..earlier.size] == earlier
+  prove after.readings[..before.readings.size] == before.readings
+}
+
+// The end of a stream has the same newest window as all of it.
+pub proof fn window_is_kept(history: History, readings: [Reading], duration: Int) {
+  spec kept = history.readings
+
+  require history.is_end_of(readings) and 1 <= duration <= history.capacity()
+
+  claim is_complete(readings, readings.size - duration, duration) == (duration <= history.size())
+  claim if duration <= history.size() {
+    total_of(kept[kept.size - duration..]) == total_of(readings[readings.size - duration..])
+  }
+
+  run_is_complete(readings, duration)
+  if duration <= history.size() { same_ends(kept, readings, duration) }
+}
+
+proof fn same_ends(a: [Reading], b: [Reading], count: Int) {
+  require 0 <= count <= min(a.size, b.size)
+  require every age in 0..count { a[a.size - 1 - age].amount == b[b.size - 1 - age].amount }
+  claim total_of(a[a.size - count..]) == total_of(b[b.size - count..])
+  decreases count
+
+  if count > 0 { same_ends(a, b, count - 1) }
+}
+
+pub proof fn end_survives_join(history: History, earlier: [Reading], later: [Reading]) {
+  require history.is_end_of(later) and later.size > 0 and is_apart(earlier, later)
+  claim history.is_end_of(earlier + later)
+
+  run_stops_at_gap(earlier, later)
+}
+
+proof fn run_stops_at_gap(earlier: [Reading], later: [Reading]) {
+  require later.size > 0 and is_apart(earlier, later)
+  claim run_length(earlier + later) == run_length(later)
+  decreases later.size
+
+  if later.size > 1 {
+    run_stops_at_gap(earlier, later[..later.size - 1])
+    prove (earlier + later)[..earlier.size + later.size - 1] == earlier + later[..later.size - 1]
+  }
+}
+
+pub proof fn end_survives_saving(a: History, b: History, amounts: [Int], readings: [Reading]) {
+  require a.is_end_of(readings) and a.holds(amounts) and b.holds(amounts)
+  require a.capacity() == b.capacity() and b.goes_up_to(readings.last()?.tick)
+  claim b.is_end_of(readings)
+
+  prove every age in 0..b.size() {
+    b.readings[b.readings.size - 1 - age].amount == amounts[b.size() - 1 - age]
+      and a.readings[a.readings.size - 1 - age].amount == amounts[b.size() - 1 - age]
   }
 }

@@ -2,6 +2,9 @@
 
 pub data Reading { tick: Int, amount: Int }
 
+// Lets a claim range over every stream. A plain list would stop at the size that memory can hold.
+pub spec data Stream { readings: List<Reading> }
+
 pub spec fn total_of(readings: [Reading]) -> Int { readings.sum(reading => reading.amount) }
 
 pub spec fn is_in_order(readings: [Reading]) -> Bool {
@@ -14,6 +17,22 @@ pub spec fn is_in_order(readings: [Reading]) -> Bool {
 pub spec fn is_complete(readings: [Reading], from: Int, duration: Int) -> Bool {
   0 <= from < from + duration <= readings.size
     and every at in from..from + duration { readings[at].tick == readings[from].tick + (at - from) }
+}
+
+// Whether at least one tick is missing between two streams, if both have any.
+pub spec fn is_apart(earlier: [Reading], later: [Reading]) -> Bool {
+  earlier.size == 0 or later.size == 0 or earlier[earlier.size - 1].tick + 1 < later[0].tick
+}
+
+// How many ticks are skipped between one reading and the next, in all.
+pub spec fn skipped_ticks(readings: [Reading]) -> Int {
+  claim if readings.size > 0 {
+    result == readings[readings.size - 1].tick - readings[0].tick + 1 - readings.size
+  }
+
+  size = readings.size
+  if size < 2 { return 0 }
+  skipped_ticks(readings[..size - 1]) + (readings[size - 1].tick - readings[size - 2].tick - 1)
 }
 
 // No two readings share a tick, so there are too few for their 64-bit amounts to overflow an i128.

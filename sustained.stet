@@ -8,11 +8,11 @@ must not panic
 must terminate
 
 import bytes
-import ./backlogs { Gauge, Surge, Tally, absorbs_every_burst, fits, is_backlog_of }
+import ./backlogs { Gauge, Lane, Surge, Tally, absorbs_every_burst, fits, is_backlog_of }
 import ./contents { Contents, Queue }
 import ./envelope
 import ./records { RecordBook, is_best }
-import ./stream { Reading, is_in_order }
+import ./stream { Reading, Stream, is_apart, is_in_order, skipped_ticks }
 import ./timeline
 
 pub type Stretch = records.Stretch
@@ -61,7 +61,9 @@ JoinError is Shown {
 }
 
 // `backlogs` and `gauges` have an entry for each rate, in the order that they were listed.
-// `readings` is everything that's been added, which only the proofs see, so it takes no memory.
+//
+// The claims here are what rules out an overflow, and hold even after a forged save. That the
+// answers are right is claimed by each call, of every stream that the tracker `summarizes`.
 pub type Tracker {
   book: RecordBook,
   pub readonly backlogs: List<Backlog>,
@@ -69,19 +71,18 @@ pub type Tracker {
   pub readonly first_tick: Int?,
   pub readonly last_tick: Int?,
   tally: Tally,
-  readings: ProofOnly<List<Reading>>,
 }
-  claim is_in_order(@readings) and @last_tick == @readings.last()?.tick
-  claim @first_tick == @readings.first()?.tick and @tally.count == @readings.size
-  claim @book.history.readings == @readings
-  claim every backlog in @backlogs { is_backlog_of(backlog, @readings) }
+  claim @tally.fits_between(@first_tick, @last_tick)
+  claim @book.history.goes_up_to(@last_tick) and @book.history.size() <= @tally.count
+  claim @gauges.size == @backlogs.size
+    and every at in 0..@backlogs.size { @gauges[at].is_in_range(@backlogs[at], @tally) }
 
 // Durations are counted in ticks, and rates are amounts per tick. Each list may be in any order.
 pub fn Tracker.new(durations: [Int], rates: [Int] = []) -> Tracker fails SetupError {
   claim fails == (durations.any(duration => duration < 1) or rates.any(rate => rate < 0))
   claim if fails :duration_below_one(bad) { durations.has(bad) and bad < 1 }
   claim if fails :negative_rate(bad) { rates.has(bad) and bad < 0 }
-  claim if succeeds { result.readings.size == 0 and result.rates() == rates }
+  claim if succeeds { result.summarizes([]) and result.rates() == rates }
   claim if succeeds { result.book.durations() == durations }
 
   if durations.first_where(duration => duration < 1) is some(bad) { fail :duration_below_one(bad) }
@@ -94,49 +95,115 @@ pub fn Tracker.new(durations: [Int], rates: [Int] = []) -> Tracker fails SetupEr
     first_tick: none,
     last_tick: none,
     tally: Tally {},
-    readings: proof_only([]),
   }
 }
 
 // Adds one tick's amount. Ticks can be numbered from anywhere, but have to rise, and any that are
 // skipped count as missing. A call that fails changes nothing.
 pub fn Tracker.add(edit self, tick: Int, amount: Int) fails OutOfOrder {
+  spec before = old self
+
   claim fails == (old @last_tick is some(last) and tick <= last)
   claim if fails OutOfOrder(refused) {
     refused.tick == tick and refused.last_tick == old @last_tick
   }
 
   claim if fails { identical(self, old self) }
-  claim if succeeds { @readings == old @readings + [Reading { tick, amount }] }
+  claim every stream: Stream {
+    if succeeds and before.summarizes(stream.readings) {
+      @summarizes(stream.readings + [Reading { tick, amount }])
+    }
+  }
+
   claim @rates() == (old self).rates() and @book.durations() == (old @book).durations()
   claim @book.history.size() <= (@book.durations().max() else 0)
 
   if @last_tick is some(last_tick) and tick <= last_tick { fail OutOfOrder { tick, last_tick } }
 
   reading = Reading { tick, amount }
-  proof stream.size_is_limited(@readings + [reading])
   @book.add(reading)
 
   // The backlogs are held over a gap. Draining them would assume that nothing arrived in it.
-  backlogs.advance(edit @backlogs, edit @gauges, reading, @tally)
+  for at, edit backlog in @backlogs {
+    invariant @gauges.size == @backlogs.size
+    invariant every left in at..@backlogs.size {
+      @backlogs[left] == before.backlogs[left] and @gauges[left] == before.gauges[left]
+    }
+
+    invariant every done in 0..at {
+      backlogs.is_next_backlog(before.backlogs[done], @backlogs[done], reading)
+        and backlogs.is_next_gauge(
+          before.gauges[done],
+          @gauges[done],
+          before.backlogs[done],
+          reading,
+          @tally,
+        )
+    }
+
+    level = backlog.current + amount - backlog.rate
+    if @gauges[at].is_stale and level < 0 {
+      @gauges[at] = Gauge { noted: @gauges[at].surge(backlog, @tally) }
+    }
+
+    if backlogs.advance(edit backlog, level, tick) { @gauges[at].is_stale = true }
+  }
+
   @tally = Tally { count: @tally.count + 1, total: @tally.total + amount }
   if @first_tick is none { @first_tick = tick }
   @last_tick = tick
-  @readings = proof_only(@readings + [reading])
+
+  prove every stream: Stream {
+    if before.summarizes(stream.readings) { @summarizes(stream.readings + [reading]) }
+  } by {
+    tracker_carries_on(before, self, stream.readings, reading)
+  }
 }
 
 // Takes in a later tracker, as if its amounts had been added to this one. At least one tick has to
 // be missing between the two. A call that fails changes nothing.
 pub fn Tracker.join(edit self, later: Tracker) fails JoinError {
-  if @book.durations() != later.book.durations() or @rates() != later.rates() { fail :lists_differ }
-  first = later.first_tick else return
-  if @last_tick is some(last) {
-    if first <= last { fail :not_later }
-    if first == last + 1 { fail :no_gap }
+  spec before = old self
+  spec lists_match =
+    before.book.durations() == later.book.durations() and before.rates() == later.rates()
+  spec ticks = (before.last_tick, later.first_tick)
+
+  claim (fails :lists_differ) == not lists_match
+  claim (fails :not_later) == (lists_match and ticks is (some(last), some(next)) and next <= last)
+  claim (fails :no_gap) == (lists_match and ticks is (some(last), some(next)) and next == last + 1)
+  claim if fails { identical(self, before) }
+  claim every first: Stream {
+    every second: Stream {
+      if succeeds and before.summarizes(first.readings) and later.summarizes(second.readings) {
+        @summarizes(first.readings + second.readings)
+      }
+    }
   }
 
+  claim @rates() == before.rates() and @book.durations() == before.book.durations()
+  claim @book.history.size() <= (@book.durations().max() else 0)
+
+  if @book.durations() != later.book.durations() or @rates() != later.rates() { fail :lists_differ }
+  next = later.first_tick else return
+  if @last_tick is some(last) {
+    if next <= last { fail :not_later }
+    if next == last + 1 { fail :no_gap }
+  }
+
+  prove later.book.records.size == later.book.durations().size == @book.records.size
   @book.join(later.book)
   for at, edit backlog in @backlogs {
+    invariant @gauges.size == @backlogs.size
+    invariant every left in at..@backlogs.size {
+      @backlogs[left] == before.backlogs[left] and @gauges[left] == before.gauges[left]
+    }
+
+    invariant every done in 0..at {
+      backlogs.is_joined_backlog(@backlogs[done], before.backlogs[done], later.lane(done))
+        and backlogs.is_joined_gauge(@gauges[done], before.lane(done), later.lane(done))
+    }
+
+    prove later.backlogs[at].rate == later.rates()[at] == before.rates()[at] == backlog.rate
     surge = @gauges[at].surge(backlog, @tally)
     later_surge = later.surge(at)
     @gauges[at] = Gauge { noted: surge.followed_by(later_surge, @tally, backlog.rate) }
@@ -148,9 +215,24 @@ pub fn Tracker.join(edit self, later: Tracker) fails JoinError {
     total: @tally.total + later.tally.total,
   }
 
-  if @first_tick is none { @first_tick = first }
+  if @first_tick is none { @first_tick = next }
   @last_tick = later.last_tick
-  @readings = proof_only(@readings + later.readings)
+
+  prove every at in 0..@backlogs.size { @gauges[at].is_in_range(@backlogs[at], @tally) } by {
+    spec lane = Lane { backlog: @backlogs[at], gauge: @gauges[at], tally: @tally }
+    backlogs.join_stays_in_range(before.lane(at), later.lane(at), lane)
+  }
+
+  prove every at in 0..@backlogs.size { @lane(at).is_join_of(before.lane(at), later.lane(at)) }
+  prove every first: Stream {
+    every second: Stream {
+      if before.summarizes(first.readings) and later.summarizes(second.readings) {
+        @summarizes(first.readings + second.readings)
+      }
+    }
+  } by {
+    tracker_survives_join(before, later, self, first.readings, second.readings)
+  }
 }
 
 // Returns the tracker's state as bytes, for the caller to store.
@@ -164,6 +246,8 @@ pub fn Tracker.restore(save: [u8]) -> Tracker fails RestoreError {
 }
 
 fn Tracker.contents(self) -> Contents {
+  claim @holds(result)
+
   Contents {
     records: @book.records,
     queues: List.filled_by(@backlogs.size, at => Queue {
@@ -178,6 +262,9 @@ fn Tracker.contents(self) -> Contents {
 }
 
 fn Tracker.of_contents(take saved: Contents) -> Tracker {
+  require saved.is_in_range()
+  claim result.holds(old saved)
+
   Tracker {
     // A tracker with no last tick has no amounts to date by it.
     book: RecordBook.resume(saved.records, saved.amounts, saved.last_tick else 0),
@@ -186,14 +273,17 @@ fn Tracker.of_contents(take saved: Contents) -> Tracker {
     first_tick: saved.first_tick,
     last_tick: saved.last_tick,
     tally: saved.tally,
-    readings: proof_only([]),
   }
 }
 
 // Returns the record for each duration, in the order that they were listed.
 pub fn Tracker.records(self) -> List<Record> {
   claim result.map(record => record.duration) == @book.durations()
-  claim every record in result { is_best(record.best, record.duration, @readings) }
+  claim every stream: Stream {
+    if @summarizes(stream.readings) {
+      every record in result { is_best(record.best, record.duration, stream.readings) }
+    }
+  }
 
   @book.records
 }
@@ -202,7 +292,9 @@ pub fn Tracker.records(self) -> List<Record> {
 pub fn Tracker.best(self, duration: Int) -> Stretch? fails UnlistedDuration {
   claim fails == not @book.durations().has(duration)
   claim if fails UnlistedDuration(unlisted) { unlisted.duration == duration }
-  claim if succeeds { is_best(result, duration, @readings) }
+  claim every stream: Stream {
+    if succeeds and @summarizes(stream.readings) { is_best(result, duration, stream.readings) }
+  }
 
   record = @book.records.first_where(listed => listed.duration == duration)
     else fail UnlistedDuration { duration }
@@ -211,23 +303,19 @@ pub fn Tracker.best(self, duration: Int) -> Stretch? fails UnlistedDuration {
 
 // Returns the smallest listed rate whose backlog has never been over `buffer`, if there is one.
 pub fn Tracker.recommend(self, buffer: i128) -> Int? {
-  claim if result is some(rate) { @rates().has(rate) and fits(@readings, rate, buffer) }
-  claim every rate in @rates() {
-    if fits(@readings, rate, buffer) { result is some(chosen) and chosen <= rate }
+  claim every stream: Stream {
+    if @summarizes(stream.readings) {
+      is_smallest_that_fits(result, @rates(), stream.readings, buffer)
+        and is_smallest_that_absorbs(result, @rates(), stream.readings, buffer)
+    }
   }
 
-  // No burst in the stream would have overflowed the buffer at the recommended rate.
-  claim if result is some(rate) { absorbs_every_burst(@readings, rate, buffer) }
-
-  // Nobody is sold more than they need, or turned away when a listed rate would have done.
-  claim every rate in @rates() {
-    if absorbs_every_burst(@readings, rate, buffer) { result is some(chosen) and chosen <= rate }
-  }
-
-  prove every rate in @rates() {
-    fits(@readings, rate, buffer) == absorbs_every_burst(@readings, rate, buffer)
+  prove every stream: Stream {
+    every rate in @rates() {
+      fits(stream.readings, rate, buffer) == absorbs_every_burst(stream.readings, rate, buffer)
+    }
   } by {
-    backlogs.fitting_is_absorbing(@readings, rate, buffer)
+    backlogs.fitting_is_absorbing(stream.readings, rate, buffer)
   }
 
   backlogs.smallest_rate_that_fits(@backlogs, buffer)
@@ -235,6 +323,10 @@ pub fn Tracker.recommend(self, buffer: i128) -> Int? {
 
 // Returns how many of the ticks between the first and the last have no amount.
 pub fn Tracker.missing_ticks(self) -> i128 {
+  claim every stream: Stream {
+    if @summarizes(stream.readings) { result == skipped_ticks(stream.readings) }
+  }
+
   (some(first), some(last)) = (@first_tick, @last_tick) else return 0
   i128(last) - first + 1 - @tally.count
 }
@@ -243,6 +335,121 @@ fn Tracker.rates(self) -> List<Int> { @backlogs.map(backlog => backlog.rate) }
 
 fn Tracker.surge(self, at: Int) -> Surge {
   require 0 <= at < @backlogs.size
+  claim result.height == @lane(at).height() and result.tick == @lane(at).tick()
 
   @gauges[at].surge(@backlogs[at], @tally)
+}
+
+// The rest of this file is only for the proofs, and is never compiled.
+
+// Whether this is the tracker that these readings would have made, if they'd been added in turn.
+spec fn Tracker.summarizes(self, readings: [Reading]) -> Bool {
+  is_in_order(readings)
+    and @first_tick == readings.first()?.tick
+    and @last_tick == readings.last()?.tick
+    and @tally.summarizes(readings)
+    and @book.summarizes(readings)
+    and every at in 0..@backlogs.size { @gauges[at].summarizes(@backlogs[at], @tally, readings) }
+}
+
+spec fn is_smallest_that_fits(
+  choice: Int?,
+  rates: [Int],
+  readings: [Reading],
+  buffer: Int,
+) -> Bool {
+  (if choice is some(rate) { rates.has(rate) and fits(readings, rate, buffer) })
+    and every rate in rates {
+      if fits(readings, rate, buffer) { choice is some(chosen) and chosen <= rate }
+    }
+}
+
+// No burst in the stream would have overflowed the buffer at the chosen rate. And nobody is sold
+// more than they need, or turned away when a listed rate would have done.
+spec fn is_smallest_that_absorbs(
+  choice: Int?,
+  rates: [Int],
+  readings: [Reading],
+  buffer: Int,
+) -> Bool {
+  (if choice is some(rate) { absorbs_every_burst(readings, rate, buffer) })
+    and every rate in rates {
+      if absorbs_every_burst(readings, rate, buffer) { choice is some(chosen) and chosen <= rate }
+    }
+}
+
+spec fn Tracker.lane(self, at: Int) -> Lane {
+  require 0 <= at < @backlogs.size
+
+  Lane { backlog: @backlogs[at], gauge: @gauges[at], tally: @tally }
+}
+
+spec fn Tracker.holds(self, saved: Contents) -> Bool {
+  saved.records == @book.records
+    and saved.first_tick == @first_tick
+    and saved.last_tick == @last_tick
+    and saved.tally == @tally
+    and @book.history.holds(saved.amounts)
+    and saved.queues.size == @backlogs.size
+    and every at, queue in saved.queues {
+      queue.backlog == @backlogs[at]
+        and queue.surge.height == @lane(at).height()
+        and queue.surge.tick == @lane(at).tick()
+    }
+}
+
+proof fn tracker_carries_on(before: Tracker, after: Tracker, earlier: [Reading], reading: Reading) {
+  spec readings = earlier + [reading]
+
+  require before.summarizes(earlier)
+    and not (before.last_tick is some(last) and reading.tick <= last)
+  require after.first_tick == (before.first_tick else reading.tick)
+    and after.last_tick == reading.tick
+  require after.tally.summarizes(readings)
+    and records.is_next_book(before.book, after.book, reading)
+  require after.backlogs.size == before.backlogs.size
+  require every at in 0..after.backlogs.size {
+    after.lane(at).is_next_after(before.lane(at), reading)
+  }
+
+  claim after.summarizes(readings)
+
+  prove is_in_order(readings)
+  records.book_carries_on(before.book, after.book, earlier, reading)
+  prove every at in 0..after.backlogs.size {
+    after.gauges[at].summarizes(after.backlogs[at], after.tally, readings)
+  } by {
+    backlogs.lane_carries_on(before.lane(at), after.lane(at), earlier, reading)
+  }
+}
+
+proof fn tracker_survives_join(
+  earlier: Tracker,
+  later: Tracker,
+  joined: Tracker,
+  first: [Reading],
+  second: [Reading],
+) {
+  spec readings = first + second
+
+  require earlier.summarizes(first) and later.summarizes(second)
+  require second.size > 0 and is_apart(first, second)
+  require joined.first_tick == (earlier.first_tick else later.first_tick)
+    and joined.last_tick == later.last_tick
+  require joined.tally.summarizes(readings)
+    and records.is_joined_book(earlier.book, later.book, joined.book)
+  require joined.backlogs.size == earlier.backlogs.size == later.backlogs.size
+  require every at in 0..joined.backlogs.size {
+    joined.lane(at).is_join_of(earlier.lane(at), later.lane(at))
+  }
+
+  claim joined.summarizes(readings)
+
+  prove is_in_order(readings)
+  records.book_survives_join(earlier.book, later.book, joined.book, first, second)
+  prove every at in 0..joined.backlogs.size {
+    joined.gauges[at].summarizes(joined.backlogs[at], joined.tally, readings)
+  } by {
+    backlogs.lane_survives_join(earlier.lane(at), later.lane(at), joined.lane(at), first, second)
+  }
 }

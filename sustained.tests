@@ -27,7 +27,7 @@ fn use_all(tracker: Tracker) {
 test "a forgery whose numbers are out of range is refused" {
   var saved = genuine()
   too_much = i128(Int.max_value()) * 4 + 1
-  match each(0..13) {
+  match each(0..14) {
     0 => saved.first_tick = none
     1 => saved.last_tick = none
     2 => saved.first_tick = 4
@@ -40,6 +40,7 @@ test "a forgery whose numbers are out of range is refused" {
     9 => saved.queues[1].backlog.current = saved.queues[1].backlog.peak + 1
     10 => saved.queues[1].backlog.peak = too_much
     11 => saved.queues[1].surge.height = -1
+    12 => saved.queues[1].surge.height -= 1
     else => saved.queues[1].surge.height = too_much
   }
 
@@ -51,17 +52,30 @@ test "a forgery with every number at a limit overflows no later call" {
   count = (i128(1) << 64) - 2 * margin
   most = count * Int.max_value()
   rate = each(0, Int.max_value())
+  total = each(count * Int.min_value(), most)
   backlog = Backlog { rate, current: each(0, most), peak: most }
+  height = each(0, most)
   saved = Contents {
     ..genuine(),
-    queues: [Queue { backlog, surge: Surge { height: each(0, most) } }],
+    queues: [Queue { backlog, surge: Surge { height } }],
     first_tick: Int.min_value() + margin,
     last_tick: Int.max_value() - margin,
-    tally: Tally { count, total: each(count * Int.min_value(), most) },
+    tally: Tally { count, total },
     amounts: [Int.min_value(), Int.min_value(), Int.max_value()],
   }
 
-  use_all(Tracker.restore(forged(saved)))
+  // The greatest total needs a full surge if it's never served, and so does draining the peak.
+  surges_needed = if total < 0 {
+    0
+  } else {
+    [rate == 0, backlog.current == 0].count(needs => needs)
+  }
+
+  if surges_needed > height / most {
+    expect Tracker.restore(forged(saved)) fails :damaged
+  } else {
+    use_all(Tracker.restore(forged(saved)))
+  }
 }
 
 test "contents with any bytes changed are refused, or are safe to use" (changes: [(u8, u8); 2]) {
