@@ -28,6 +28,8 @@ RestoreError is Shown {
 }
 
 pub fn wrap(contents: [u8]) -> List<u8> {
+  claim is_well_formed(result) and contents_of(result) == contents
+
   var save = copy mark.bytes
   save.put_be32(format)
   save.put_be64(u64(contents_at + contents.size + checksum_size))
@@ -37,6 +39,9 @@ pub fn wrap(contents: [u8]) -> List<u8> {
 }
 
 pub fn unwrap(save: [u8]) -> [u8] fails RestoreError {
+  claim succeeds == is_well_formed(save)
+  claim if succeeds { result == contents_of(save) }
+
   is_marked = save.starts_with(mark)
   if not is_intact(save) {
     is_cut_in_mark = not save.is_empty() and mark.bytes.starts_with(save)
@@ -56,4 +61,63 @@ fn is_intact(save: [u8]) -> Bool {
   checksum_at >= contents_at
     and save.be64(size_at) == u64(save.size)
     and save.be32(checksum_at) == crc.crc32(0, save[format_at..checksum_at])
+}
+
+// The rest of this file is only for the proofs, and is never compiled.
+
+pub spec fn is_well_formed(save: [u8]) -> Bool {
+  checksum_at = save.size - checksum_size
+  checksum_at >= contents_at
+    and save[..format_at] == mark.bytes
+    and big_endian(save[format_at..size_at]) == format
+    and big_endian(save[size_at..contents_at]) == save.size
+    and big_endian(save[checksum_at..]) == crc.crc32_of(0, save[format_at..checksum_at])
+}
+
+pub spec fn contents_of(save: [u8]) -> [u8] {
+  if is_well_formed(save) { save[contents_at..save.size - checksum_size] } else { [] }
+}
+
+// Whether `other` is `save` cut short, lengthened or with one byte changed.
+pub spec fn is_damaged_copy(other: [u8], save: [u8]) -> Bool {
+  if other.size != save.size { return other.is_prefix_of(save) or save.is_prefix_of(other) }
+  any at in 0..save.size {
+    other[at] != save[at] and other == save.with_item_at(at, other[at])
+  }
+}
+
+pub proof fn damage_shows(other: [u8], save: [u8]) {
+  require is_well_formed(save) and is_damaged_copy(other, save)
+  claim not is_well_formed(other)
+
+  if other.size != save.size {
+    prove if other.size >= contents_at { other[size_at..contents_at] == save[size_at..contents_at] }
+  } else {
+    prove every at in 0..save.size {
+      if other[at] != save[at] { not is_well_formed(save.with_item_at(at, other[at])) }
+    } by {
+      change_shows(save, at, other[at])
+    }
+  }
+}
+
+proof fn change_shows(save: [u8], at: Int, byte: u8) {
+  spec changed = save.with_item_at(at, byte)
+  spec checksum_at = save.size - checksum_size
+  spec checked = save[format_at..checksum_at]
+
+  require is_well_formed(save) and 0 <= at < save.size and byte != save[at]
+
+  claim not is_well_formed(changed)
+
+  if at < format_at {
+    prove changed[..format_at][at] != save[..format_at][at]
+  } else if at < checksum_at {
+    crc.crc32_shows_change(0, checked, at - format_at, byte)
+    prove changed[format_at..checksum_at] == checked.with_item_at(at - format_at, byte)
+    prove changed[checksum_at..] == save[checksum_at..]
+  } else {
+    prove changed[format_at..checksum_at] == checked
+    prove big_endian(changed[checksum_at..]) != big_endian(save[checksum_at..])
+  }
 }

@@ -61,7 +61,7 @@ pub fn RecordBook.add(edit self, reading: Reading) {
 // two, and only the later one's history can be part of another.
 pub fn RecordBook.join(edit self, later: RecordBook) {
   require later.records.size == @records.size
-  proved require later.durations() == @durations()
+  require later.durations() == @durations()
   claim @durations() == (old self).durations() and is_joined_book(old self, later, self)
 
   for at, edit record in @records {

@@ -11,6 +11,7 @@ import bytes
 import ./backlogs { Gauge, Lane, Surge, Tally, absorbs_every_burst, fits, is_backlog_of }
 import ./contents { Contents, Queue }
 import ./envelope
+import ./history
 import ./records { RecordBook, is_best }
 import ./stream { Reading, Stream, is_apart, is_in_order, skipped_ticks }
 import ./timeline
@@ -236,17 +237,60 @@ pub fn Tracker.join(edit self, later: Tracker) fails JoinError {
 }
 
 // Returns the tracker's state as bytes, for the caller to store.
-pub fn Tracker.save(self) -> List<u8> { envelope.wrap(bytes.encode(@contents())) }
+pub fn Tracker.save(self) -> List<u8> {
+  // Every save opens, and gives back a tracker of the same lists and the same stream.
+  claim Tracker.restore(result).book.durations() == @book.durations()
+  claim Tracker.restore(result).rates() == @rates()
+  claim every stream: Stream {
+    if @summarizes(stream.readings) { Tracker.restore(result).summarizes(stream.readings) }
+  }
+
+  claim every other: List<u8> {
+    if envelope.is_damaged_copy(other, result) { Tracker.restore(other) fails }
+  }
+
+  saved = @contents()
+  save = envelope.wrap(bytes.encode(saved))
+
+  prove bytes.spells(envelope.contents_of(save), saved)
+  prove Tracker.restore(save).holds(saved)
+  prove every stream: Stream {
+    if @summarizes(stream.readings) { Tracker.restore(save).summarizes(stream.readings) }
+  } by {
+    stream_survives_saving(self, Tracker.restore(save), saved, stream.readings)
+  }
+
+  prove every other: List<u8> {
+    if envelope.is_damaged_copy(other, save) { not envelope.is_well_formed(other) }
+  } by {
+    envelope.damage_shows(other, save)
+  }
+
+  save
+}
 
 // Returns the tracker that was saved as these bytes, ready to carry on.
 pub fn Tracker.restore(save: [u8]) -> Tracker fails RestoreError {
+  claim if succeeds {
+    result.book.history.size() <= (result.book.durations().max() else 0)
+  }
+
+  claim if succeeds { envelope.is_well_formed(save) }
+  claim every written: Contents {
+    if envelope.is_well_formed(save)
+        and bytes.spells(envelope.contents_of(save), written)
+        and written.is_in_range() {
+      succeeds and result.holds(written)
+    }
+  }
+
   saved = bytes.try_decode<Contents>(envelope.unwrap(save)) else fail :damaged
   if not saved.is_in_range() { fail :damaged }
   Tracker.of_contents(saved)
 }
 
 fn Tracker.contents(self) -> Contents {
-  claim @holds(result)
+  claim @holds(result) and result.is_in_range()
 
   Contents {
     records: @book.records,
@@ -452,4 +496,11 @@ proof fn tracker_survives_join(
   } by {
     backlogs.lane_survives_join(earlier.lane(at), later.lane(at), joined.lane(at), first, second)
   }
+}
+
+proof fn stream_survives_saving(a: Tracker, b: Tracker, saved: Contents, readings: [Reading]) {
+  require a.summarizes(readings) and a.holds(saved) and b.holds(saved)
+  claim b.summarizes(readings)
+
+  history.end_survives_saving(a.book.history, b.book.history, saved.amounts, readings)
 }

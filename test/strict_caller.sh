@@ -28,7 +28,18 @@ fn use_all(edit tracker: Tracker, timeline: Timeline, moment: Moment, number: In
   _ = tracker.best(number) catch e { _ = "{e}" }
   _ = tracker.records()
   _ = tracker.recommend(buffer)
+  _ = tracker.missing_ticks()
   _ = timeline.start_of(number)
+}
+
+fn put_together(edit tracker: Tracker, unknown: [u8]) {
+  later = Tracker.restore(unknown) catch e {
+    _ = "{e}"
+    return
+  }
+
+  tracker.join(later) catch e { _ = "{e}" }
+  _ = tracker.save()
 }
 
 fn main() {
@@ -39,6 +50,7 @@ fn main() {
     return
   }
 
+  put_together(edit tracker, numbers.map(number => u8.wrap(number)))
   tick_length = Duration.from_ms(first)
   if tick_length <= 0s { return }
   use_all(edit tracker, Timeline { start: Clock.now(), tick_length }, Clock.now(), first, second)
