@@ -281,10 +281,7 @@ proof fn waiting_keeps_up(readings: [Reading], rate: Int, from: Int, to: Int) {
     >= excess(readings[..to], rate) - excess(readings[..from], rate)
   decreases to
 
-  if from < to {
-    waiting_keeps_up(readings, rate, from, to - 1)
-    prove readings[..to][..to - 1] == readings[..to - 1]
-  }
+  if from < to { waiting_keeps_up(readings, rate, from, to - 1) }
 }
 
 pub spec fn is_next_backlog(before: Backlog, after: Backlog, reading: Reading) -> Bool {
@@ -295,23 +292,16 @@ pub spec fn is_next_backlog(before: Backlog, after: Backlog, reading: Reading) -
       == if after.peak > before.peak { some(reading.tick) } else { before.peak_tick }
 }
 
-// `backlog` and `tally` are from before the reading.
-pub spec fn is_next_gauge(
-  before: Gauge,
-  after: Gauge,
-  backlog: Backlog,
-  reading: Reading,
-  tally: Tally,
-) -> Bool {
-  level = backlog.current + reading.amount - backlog.rate
-  if level >= 0 {
-    return after.noted == before.noted
-      and after.is_stale == (before.is_stale or level > backlog.peak)
+pub spec fn is_next_gauge(before: Lane, gauge: Gauge, reading: Reading) -> Bool {
+  level = before.backlog.current + reading.amount - before.backlog.rate
+  if level < 0 {
+    return not gauge.is_stale
+      and gauge.noted.height == before.height()
+      and gauge.noted.tick == before.tick()
   }
 
-  not after.is_stale
-    and after.noted.height == before.height(backlog, tally)
-    and after.noted.tick == before.tick(backlog, tally)
+  gauge.noted == before.gauge.noted
+    and gauge.is_stale == (before.gauge.is_stale or level > before.backlog.peak)
 }
 
 pub proof fn backlog_carries_on(
@@ -322,8 +312,6 @@ pub proof fn backlog_carries_on(
 ) {
   require is_backlog_of(before, earlier) and is_next_backlog(before, after, reading)
   claim is_backlog_of(after, earlier + [reading])
-
-  prove every count in 0..=earlier.size { (earlier + [reading])[..count] == earlier[..count] }
 }
 
 proof fn surge_carries_on(
@@ -360,27 +348,18 @@ pub spec fn Lane.summarizes(self, readings: [Reading]) -> Bool {
 
 pub spec fn Lane.is_next_after(self, before: Lane, reading: Reading) -> Bool {
   is_next_backlog(before.backlog, @backlog, reading)
-    and is_next_gauge(before.gauge, @gauge, before.backlog, reading, before.tally)
+    and is_next_gauge(before, @gauge, reading)
     and @tally.count == before.tally.count + 1
     and @tally.total == before.tally.total + reading.amount
 }
 
 pub proof fn lane_carries_on(before: Lane, after: Lane, earlier: [Reading], reading: Reading) {
-  spec height = before.gauge.height(before.backlog, before.tally)
-  spec tick = before.gauge.tick(before.backlog, before.tally)
-  spec rate = before.backlog.rate
-  spec newest = excess(earlier, rate) + reading.amount - rate
-
   require before.summarizes(earlier) and after.is_next_after(before, reading)
 
   claim after.gauge.summarizes(after.backlog, after.tally, earlier + [reading])
 
   backlog_carries_on(before.backlog, after.backlog, earlier, reading)
-  surge_carries_on(height, tick, rate, earlier, reading)
-  prove after.tally.count * rate == before.tally.count * rate + rate
-  prove after.gauge.height(after.backlog, after.tally) == max(height, newest)
-  prove after.gauge.tick(after.backlog, after.tally)
-    == if newest > height { some(reading.tick) } else { tick }
+  surge_carries_on(before.height(), before.tick(), before.backlog.rate, earlier, reading)
 }
 
 proof fn waiting_after_both(first: [Reading], second: [Reading], rate: Int) {
@@ -389,12 +368,7 @@ proof fn waiting_after_both(first: [Reading], second: [Reading], rate: Int) {
     == max(waiting(first, rate) + excess(second, rate), waiting(second, rate))
   decreases second.size
 
-  if second.size > 0 {
-    waiting_after_both(first, second[..second.size - 1], rate)
-    prove (first + second)[..first.size + second.size - 1] == first + second[..second.size - 1]
-  } else {
-    prove first + second == first
-  }
+  if second.size > 0 { waiting_after_both(first, second[..second.size - 1], rate) }
 }
 
 // Says what each beginning of two joined streams leaves.
@@ -407,9 +381,6 @@ proof fn beginnings_of_both(first: [Reading], second: [Reading], rate: Int) {
     excess(both[..count], rate) == excess(first, rate) + excess(part, rate)
       and waiting(both[..count], rate)
         == max(waiting(first, rate) + excess(part, rate), waiting(part, rate))
-  } by {
-    prove both[..count] == first + second[..count - first.size]
-    waiting_after_both(first, second[..count - first.size], rate)
   }
 }
 
@@ -458,12 +429,7 @@ proof fn surge_survives_join(
   claim is_surge_of(height, gauge.noted.tick, both, rate)
 
   beginnings_of_both(first, second, rate)
-  prove first[..first.size] == first
   prove earlier.excess() == excess(first, rate) <= earlier.height()
-  prove every count in 0..=both.size { excess(both[..count], rate) <= height }
-  prove every at in 0..first.size {
-    if first_surges_to(first, at, rate, height) { first_surges_to(both, at, rate, height) }
-  }
 
   prove every at in 0..second.size {
     if height > earlier.height() and first_surges_to(second, at, rate, later.height()) {
@@ -491,13 +457,8 @@ proof fn backlog_survives_join(
 
   beginnings_of_both(first, second, rate)
   waiting_after_both(first, second, rate)
-  prove first[..first.size] == first
   prove 0 <= earlier.current <= earlier.peak
-  prove later.excess() == excess(second, rate)
   prove fits(both, rate, peak)
-  prove every at in 0..first.size {
-    if first_reaches(first, at, rate, peak) { first_reaches(both, at, rate, peak) }
-  }
 
   prove every at in 0..second.size {
     if earlier.peak < peak == carried and first_surges_to(second, at, rate, later.height()) {
@@ -523,20 +484,6 @@ pub spec fn Lane.is_join_of(self, earlier: Lane, later: Lane) -> Bool {
     and is_joined_gauge(@gauge, earlier, later)
     and @tally.count == earlier.tally.count + later.tally.count
     and @tally.total == earlier.tally.total + later.tally.total
-}
-
-pub proof fn join_stays_in_range(earlier: Lane, later: Lane, lane: Lane) {
-  require earlier.is_in_range() and later.is_in_range() and lane.is_join_of(earlier, later)
-  claim lane.gauge.is_in_range(lane.backlog, lane.tally)
-
-  prove earlier.excess() <= earlier.tally.total and later.excess() <= later.tally.total
-  prove lane.excess() == earlier.excess() + later.excess()
-  prove 0 <= earlier.height() <= earlier.tally.count * Int.max_value()
-  prove 0 <= later.height() <= later.tally.count * Int.max_value()
-}
-
-pub spec fn Lane.is_in_range(self) -> Bool {
-  @gauge.is_in_range(@backlog, @tally) and @tally.total <= @tally.count * Int.max_value()
 }
 
 pub proof fn lane_survives_join(

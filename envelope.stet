@@ -90,9 +90,7 @@ pub proof fn damage_shows(other: [u8], save: [u8]) {
   require is_well_formed(save) and is_damaged_copy(other, save)
   claim not is_well_formed(other)
 
-  if other.size != save.size {
-    prove if other.size >= contents_at { other[size_at..contents_at] == save[size_at..contents_at] }
-  } else {
+  if other.size == save.size {
     prove every at in 0..save.size {
       if other[at] != save[at] { not is_well_formed(save.with_item_at(at, other[at])) }
     } by {
@@ -110,14 +108,5 @@ proof fn change_shows(save: [u8], at: Int, byte: u8) {
 
   claim not is_well_formed(changed)
 
-  if at < format_at {
-    prove changed[..format_at][at] != save[..format_at][at]
-  } else if at < checksum_at {
-    crc.crc32_shows_change(0, checked, at - format_at, byte)
-    prove changed[format_at..checksum_at] == checked.with_item_at(at - format_at, byte)
-    prove changed[checksum_at..] == save[checksum_at..]
-  } else {
-    prove changed[format_at..checksum_at] == checked
-    prove big_endian(changed[checksum_at..]) != big_endian(save[checksum_at..])
-  }
+  if format_at <= at < checksum_at { crc.crc32_shows_change(0, checked, at - format_at, byte) }
 }

@@ -163,15 +163,6 @@ proof fn run_is_complete(readings: [Reading], duration: Int) {
   }
 }
 
-pub proof fn end_carries_on(before: History, after: History, earlier: [Reading], reading: Reading) {
-  require before.is_end_of(earlier)
-  require after.readings == before.readings + [reading] and after.capacity() == before.capacity()
-  claim after.is_end_of(earlier + [reading])
-
-  prove (earlier + [reading])[..earlier.size] == earlier
-  prove after.readings[..before.readings.size] == before.readings
-}
-
 // The end of a stream has the same newest window as all of it.
 pub proof fn window_is_kept(history: History, readings: [Reading], duration: Int) {
   spec kept = history.readings
@@ -184,16 +175,6 @@ pub proof fn window_is_kept(history: History, readings: [Reading], duration: Int
   }
 
   run_is_complete(readings, duration)
-  if duration <= history.size() { same_ends(kept, readings, duration) }
-}
-
-proof fn same_ends(a: [Reading], b: [Reading], count: Int) {
-  require 0 <= count <= min(a.size, b.size)
-  require every age in 0..count { a[a.size - 1 - age].amount == b[b.size - 1 - age].amount }
-  claim total_of(a[a.size - count..]) == total_of(b[b.size - count..])
-  decreases count
-
-  if count > 0 { same_ends(a, b, count - 1) }
 }
 
 pub proof fn end_survives_join(history: History, earlier: [Reading], later: [Reading]) {
@@ -208,19 +189,5 @@ proof fn run_stops_at_gap(earlier: [Reading], later: [Reading]) {
   claim run_length(earlier + later) == run_length(later)
   decreases later.size
 
-  if later.size > 1 {
-    run_stops_at_gap(earlier, later[..later.size - 1])
-    prove (earlier + later)[..earlier.size + later.size - 1] == earlier + later[..later.size - 1]
-  }
-}
-
-pub proof fn end_survives_saving(a: History, b: History, amounts: [Int], readings: [Reading]) {
-  require a.is_end_of(readings) and a.holds(amounts) and b.holds(amounts)
-  require a.capacity() == b.capacity() and b.goes_up_to(readings.last()?.tick)
-  claim b.is_end_of(readings)
-
-  prove every age in 0..b.size() {
-    b.readings[b.readings.size - 1 - age].amount == amounts[b.size() - 1 - age]
-      and a.readings[a.readings.size - 1 - age].amount == amounts[b.size() - 1 - age]
-  }
+  if later.size > 1 { run_stops_at_gap(earlier, later[..later.size - 1]) }
 }

@@ -152,7 +152,6 @@ pub proof fn book_carries_on(
 
   claim after.summarizes(readings)
 
-  history.end_carries_on(before.history, after.history, earlier, reading)
   prove every at, record in after.records { is_best(record.best, record.duration, readings) } by {
     history.window_is_kept(after.history, readings, record.duration)
     record_carries_on(before.records[at], record, earlier, reading)
@@ -226,10 +225,6 @@ proof fn window_is_on_one_side(first: [Reading], second: [Reading], from: Int, d
   claim if is_complete(second, later_from, duration) {
     both[from..from + duration] == second[later_from..later_from + duration]
   }
-
-  if 0 <= from < first.size < from + duration <= both.size {
-    prove both[first.size - 1].tick + 1 < both[first.size].tick
-  }
 }
 
 proof fn best_of_two(a: Stretch?, b: Stretch?, duration: Int, first: [Reading], second: [Reading]) {
@@ -239,31 +234,6 @@ proof fn best_of_two(a: Stretch?, b: Stretch?, duration: Int, first: [Reading], 
   require is_in_order(both) and is_apart(first, second)
 
   claim is_best(better_of(a, b), duration, both)
-
-  if a is some(stretch) {
-    prove every from in 0..first.size {
-      if is_window_at(stretch, duration, first, from) {
-        is_window_at(stretch, duration, both, from)
-      }
-    } by {
-      window_is_on_one_side(first, second, from, duration)
-    }
-
-    prove happened(stretch, duration, both)
-    prove every from in first.size..both.size { stretch.first_tick <= both[from].tick }
-  }
-
-  if b is some(stretch) {
-    prove every from in 0..second.size {
-      if is_window_at(stretch, duration, second, from) {
-        is_window_at(stretch, duration, both, first.size + from)
-      }
-    } by {
-      window_is_on_one_side(first, second, first.size + from, duration)
-    }
-
-    prove happened(stretch, duration, both)
-  }
 
   prove every from in 0..both.size {
     if is_complete(both, from, duration) {

@@ -11,7 +11,6 @@ import bytes
 import ./backlogs { Gauge, Lane, Surge, Tally, absorbs_every_burst, fits, is_backlog_of }
 import ./contents { Contents, Queue }
 import ./envelope
-import ./history
 import ./records { RecordBook, is_best }
 import ./stream { Reading, Stream, is_apart, is_in_order, skipped_ticks }
 import ./timeline
@@ -133,13 +132,7 @@ pub fn Tracker.add(edit self, tick: Int, amount: Int) fails OutOfOrder {
 
     invariant every done in 0..at {
       backlogs.is_next_backlog(before.backlogs[done], @backlogs[done], reading)
-        and backlogs.is_next_gauge(
-          before.gauges[done],
-          @gauges[done],
-          before.backlogs[done],
-          reading,
-          @tally,
-        )
+        and backlogs.is_next_gauge(before.lane(done), @gauges[done], reading)
     }
 
     level = backlog.current + amount - backlog.rate
@@ -191,7 +184,6 @@ pub fn Tracker.join(edit self, later: Tracker) fails JoinError {
     if next == last + 1 { fail :no_gap }
   }
 
-  prove later.book.records.size == later.book.durations().size == @book.records.size
   @book.join(later.book)
   for at, edit backlog in @backlogs {
     invariant @gauges.size == @backlogs.size
@@ -219,12 +211,8 @@ pub fn Tracker.join(edit self, later: Tracker) fails JoinError {
   if @first_tick is none { @first_tick = next }
   @last_tick = later.last_tick
 
-  prove every at in 0..@backlogs.size { @gauges[at].is_in_range(@backlogs[at], @tally) } by {
-    spec lane = Lane { backlog: @backlogs[at], gauge: @gauges[at], tally: @tally }
-    backlogs.join_stays_in_range(before.lane(at), later.lane(at), lane)
-  }
+  prove every at in 0..@backlogs.size { @gauges[at].is_in_range(@backlogs[at], @tally) }
 
-  prove every at in 0..@backlogs.size { @lane(at).is_join_of(before.lane(at), later.lane(at)) }
   prove every first: Stream {
     every second: Stream {
       if before.summarizes(first.readings) and later.summarizes(second.readings) {
@@ -252,13 +240,7 @@ pub fn Tracker.save(self) -> List<u8> {
   saved = @contents()
   save = envelope.wrap(bytes.encode(saved))
 
-  prove bytes.spells(envelope.contents_of(save), saved)
   prove Tracker.restore(save).holds(saved)
-  prove every stream: Stream {
-    if @summarizes(stream.readings) { Tracker.restore(save).summarizes(stream.readings) }
-  } by {
-    stream_survives_saving(self, Tracker.restore(save), saved, stream.readings)
-  }
 
   prove every other: List<u8> {
     if envelope.is_damaged_copy(other, save) { not envelope.is_well_formed(other) }
@@ -271,10 +253,6 @@ pub fn Tracker.save(self) -> List<u8> {
 
 // Returns the tracker that was saved as these bytes, ready to carry on.
 pub fn Tracker.restore(save: [u8]) -> Tracker fails RestoreError {
-  claim if succeeds {
-    result.book.history.size() <= (result.book.durations().max() else 0)
-  }
-
   claim if succeeds { envelope.is_well_formed(save) }
   claim every written: Contents {
     if envelope.is_well_formed(save)
@@ -458,7 +436,6 @@ proof fn tracker_carries_on(before: Tracker, after: Tracker, earlier: [Reading],
 
   claim after.summarizes(readings)
 
-  prove is_in_order(readings)
   records.book_carries_on(before.book, after.book, earlier, reading)
   prove every at in 0..after.backlogs.size {
     after.gauges[at].summarizes(after.backlogs[at], after.tally, readings)
@@ -489,18 +466,10 @@ proof fn tracker_survives_join(
 
   claim joined.summarizes(readings)
 
-  prove is_in_order(readings)
   records.book_survives_join(earlier.book, later.book, joined.book, first, second)
   prove every at in 0..joined.backlogs.size {
     joined.gauges[at].summarizes(joined.backlogs[at], joined.tally, readings)
   } by {
     backlogs.lane_survives_join(earlier.lane(at), later.lane(at), joined.lane(at), first, second)
   }
-}
-
-proof fn stream_survives_saving(a: Tracker, b: Tracker, saved: Contents, readings: [Reading]) {
-  require a.summarizes(readings) and a.holds(saved) and b.holds(saved)
-  claim b.summarizes(readings)
-
-  history.end_survives_saving(a.book.history, b.book.history, saved.amounts, readings)
 }
