@@ -18,6 +18,14 @@ fn main() {
   }
 
   if tracker.recommend(buffer: 5) is some(rate) { Console.print("serve {rate}") }  // serve 6
+
+  // Store these bytes anywhere. A later run can bring the tracker back, and join another onto it.
+  save = tracker.save()
+  var season = Tracker.restore(save)
+  var ride = Tracker.new(durations: [1, 3], rates: [4, 6, 9])
+  ride.add(100, 12)
+  season.join(ride)
+  Console.print("{season.missing_ticks()} ticks missing")  // 94 ticks missing
 }
 ```
 
@@ -32,6 +40,11 @@ demo/main.stet prints a fuller report, with dates. Run it with `stet run demo/ma
 | `records()` | Returns every `duration` with its `best`, in the order listed. |
 | `backlogs` | Has each `rate` in the order listed, with its `current` backlog, its `peak`, and the `peak_tick` when that was first reached. The peak is the burst allowance that the rate needs. |
 | `recommend(buffer)` | Returns the smallest listed rate whose backlog was never over the buffer, or none. |
+| `first_tick`, `last_tick` | Are the ticks of the first and the last amount, or none before any. |
+| `missing_ticks()` | Returns how many ticks between those two have no amount, as an i128. It's 0 before any amount. |
+| `save()` | Returns the tracker's state as bytes, for you to store. |
+| `Tracker.restore(bytes)` | Returns the tracker that was saved, which carries on as if it had never stopped. It fails with a `RestoreError`: `:not_a_save`, `:later_format` or `:damaged`. |
+| `join(later)` | Takes in a later tracker, as if its amounts had been added to this one, and leaves `later` as it was. It fails with a `JoinError`, as below. |
 | `Timeline { start, tick_length }` | Converts a date to a tick with `tick_at(moment)`, and back with `start_of(tick)`. |
 
 Ticks and amounts can be any Int. Totals and backlogs are i128s, so they're always exact.
@@ -39,19 +52,56 @@ Ticks and amounts can be any Int. Totals and backlogs are i128s, so they're alwa
 Each tick, a backlog gains the amount and loses the rate, and never goes below zero. **During missing
 ticks it stays as it was,** since nobody knows what arrived. If you know that nothing did, add zeros.
 A recommended rate only covers the amounts that were added, so it can be too small for a missed burst.
+`missing_ticks()` says how much it didn't see.
+
+**One wrong date shuts out the true ones.** A tick may be any distance ahead, so after one that's far
+in the future, such as milliseconds given for seconds, every true tick fails as out of order. The way
+back is your last save from before it.
+
+## Joining
+A backlog that the earlier tracker left carries into the later one, so it can raise a peak or move its
+tick. The result can be added to, saved, and joined again on either side. To combine many trackers,
+sort them by `first_tick` and join each onto the first. One with no amounts joins on either side, if
+the lists match.
+
+A join that's refused changes nothing, and gives the first of these reasons that applies.
+1. `:lists_differ`: the durations or the rates aren't the same, in the same order.
+2. `:not_later`: the later's first tick isn't after the earlier's last.
+3. `:no_gap`: it's the very next tick, so the stretches across the seam can't be known. For an
+   unbroken stream, restore and go on adding.
+
+## Saves
+Later releases will open today's saves. A save holds ticks and not dates, so keep your Timeline
+beside it, and only join trackers that number their ticks the same way.
+
+A save has its length and a CRC-32, which catch accidents. **They don't stop a forgery,** so sign a
+save if someone you don't trust could change it. Restoring checks that the lists are ones that `new`
+would take, that the history is no longer than they need, and that the count of amounts, their total
+and the backlogs are within what the first and last ticks allow. That's enough to keep every call
+safe. Everything else is taken on trust: the lists, each record's total and ticks, the amounts in the
+history, the first and last ticks, how many are missing, and each backlog, its peak, that peak's tick
+and its effect on a join. So a forged save can give any answers, even impossible ones, and passes
+them on to a tracker that it's joined with.
 
 ## Cost
 An `add` takes time in proportion to the number of durations and rates, however long the durations or
 the gaps are, apart from the few that make history's list grow. History has a 16-byte entry for each
 tick of the longest duration, in a list that grows as ticks arrive. The list doubles its room when
-it's full, but never past what that duration needs. Allow up to as much again while it moves. A
-tracker lives in memory, and can't be saved.
+it's full, but never past what that duration needs. Allow up to as much again while it moves, or
+while a join replaces it.
+
+Saving, restoring and joining take time in proportion to the lists and the history. A save takes at
+most 8 bytes for each tick of history, 60 for each duration, 120 for each rate and 150 more. Restoring
+takes memory in proportion to the bytes. The most that a forged save was seen to take is about 60
+times its size.
 
 bench/main.stet feeds in a year of seconds, with ten rates and ten durations of up to 30 days. That
 took about 3 seconds and 41 MB. A day of seconds, at every duration up to an hour, took about 1 second.
+With 30 days of seconds in its history, a tracker was saved, restored and joined in under 0.2 seconds.
 
 ## What's proved
-These hold for every stream, and are stated against all the amounts that were ever added.
+These hold for every stream, however it was split by saves, restores and joins, and are stated
+against all the amounts that were ever added.
 - Each record is a stretch that really happened, with no tick missing and the right total and ticks.
   No complete stretch of that length has a greater total, or an equal one that began earlier. A
   duration has no record only if it has had no complete stretch.
@@ -59,13 +109,18 @@ These hold for every stream, and are stated against all the amounts that were ev
 - The recommended rate is the smallest listed one whose backlog was never over the buffer, and there's
   none only if no rate fits. It's also the smallest at which no span of amounts added up to more than
   the buffer plus the service of those amounts' ticks.
+- The first tick, the last tick and the number of missing ticks are right.
+- Every save opens, with its lists in their order. One that's cut short, has bytes put on its end or
+  has any one byte changed never does.
 - History never has more entries than the longest duration has ticks. That counts entries, and
   not bytes.
 - `new`, `add` and `best` fail just when the table says, and an `add` that fails changes nothing.
   A failure holds a duration, rate or tick that was at fault, and `add`'s also holds `last_tick`.
+- A join fails just for the reasons above, with the first that applies, and then changes nothing.
 - A Timeline gives the tick that a moment falls in, and the moment when a tick starts.
-- No call overflows, panics or loops forever, short of running out of memory. So a program that says
-  `must not panic` or `must terminate` can make every call.
+- No call overflows, panics or loops forever, short of running out of memory, even on a forged save
+  or a tracker that came from one. So a program that says `must not panic` or `must terminate` can
+  make every call.
 
 ## What's checked at run time
 A Timeline's `tick_length` has to be positive. Building one with zero or less, or changing it to that,
@@ -77,7 +132,10 @@ panics in your code, so test a length that comes from outside first. The tests s
   duration needs, and uses the same room again after a gap.
 - That an `add` does no more work for a long duration or a long gap than for a short one, and that
   its work grows no faster than the number of durations and rates.
+- Which of its three reasons a failed restore gives, and that a save in the first format still opens.
+- The size of a save, the memory that restoring and joining take, and that their work and saving's
+  depend only on the lists and the history.
 - That the example above runs in a new project, and prints what its comments say.
 
 The tests also compare the tracker with a plain search of generated streams, and run it on three
-million ticks. The times and the 41 MB above are only measured.
+million ticks. The times, the 41 MB and the 60 times above are only measured.
