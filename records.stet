@@ -61,7 +61,7 @@ pub fn RecordBook.add(edit self, reading: Reading) {
 // two, and only the later one's history can be part of another.
 pub fn RecordBook.join(edit self, later: RecordBook) {
   require later.records.size == @records.size
-  require later.durations() == @durations()
+  require @has_durations_of(later)
   claim @durations() == (old self).durations() and is_joined_book(old self, later, self)
 
   for at, edit record in @records {
@@ -78,7 +78,11 @@ fn Record.is_beaten_by(self, total: i128) -> Bool {
   not (@best is some(best) and total <= best.total)
 }
 
-pub fn RecordBook.durations(self) -> List<Int> { @records.map(record => record.duration) }
+pub fn RecordBook.has_durations_of(self, other: RecordBook) -> Bool {
+  claim result == (@durations() == other.durations())
+
+  @records.map(record => record.duration) == other.records.map(record => record.duration)
+}
 
 // The rest of this file is only for the proofs, and is never compiled.
 
@@ -117,6 +121,8 @@ spec fn is_unbeaten(stretch: Stretch, duration: Int, readings: [Reading]) -> Boo
     }
   }
 }
+
+pub spec fn RecordBook.durations(self) -> [Int] { @records.map(record => record.duration) }
 
 pub spec fn is_next_book(before: RecordBook, after: RecordBook, reading: Reading) -> Bool {
   after.history.readings == before.history.readings + [reading]

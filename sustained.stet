@@ -177,7 +177,7 @@ pub fn Tracker.join(edit self, later: Tracker) fails JoinError {
   claim @rates() == before.rates() and @book.durations() == before.book.durations()
   claim @book.history.size() <= (@book.durations().max() else 0)
 
-  if @book.durations() != later.book.durations() or @rates() != later.rates() { fail :lists_differ }
+  if not (@book.has_durations_of(later.book) and @has_rates_of(later)) { fail :lists_differ }
   next = later.first_tick else return
   if @last_tick is some(last) {
     if next <= last { fail :not_later }
@@ -353,7 +353,9 @@ pub fn Tracker.missing_ticks(self) -> i128 {
   i128(last) - first + 1 - @tally.count
 }
 
-fn Tracker.rates(self) -> List<Int> { @backlogs.map(backlog => backlog.rate) }
+fn Tracker.has_rates_of(self, other: Tracker) -> Bool {
+  @backlogs.map(backlog => backlog.rate) == other.backlogs.map(backlog => backlog.rate)
+}
 
 fn Tracker.surge(self, at: Int) -> Surge {
   require 0 <= at < @backlogs.size
@@ -363,6 +365,8 @@ fn Tracker.surge(self, at: Int) -> Surge {
 }
 
 // The rest of this file is only for the proofs, and is never compiled.
+
+spec fn Tracker.rates(self) -> [Int] { @backlogs.map(backlog => backlog.rate) }
 
 // Whether this is the tracker that these readings would have made, if they'd been added in turn.
 spec fn Tracker.summarizes(self, readings: [Reading]) -> Bool {

@@ -11,7 +11,9 @@ fn forged(saved: Contents) -> List<u8> { envelope.wrap(bytes.encode(saved)) }
 
 // Makes every call on a tracker, none of which may panic. What it then saves has to open.
 fn use_all(tracker: Tracker) {
-  var before = Tracker.new(tracker.book.durations(), tracker.rates()), after = copy before
+  durations = tracker.records().map(record => record.duration)
+  var before = Tracker.new(durations, tracker.backlogs.map(backlog => backlog.rate))
+  var after = copy before
   amount = each(Int.min_value(), Int.max_value())
   before.add(Int.min_value(), amount)
   after.add(Int.max_value(), amount)
