@@ -6,9 +6,9 @@ import ./ring { Ring }
 import ./stream { Reading, is_apart, is_complete, is_in_order, total_of }
 
 // `sum` is the total of every amount so far. `earlier_sums` has what it was just before each of the
-// newest ticks since the last gap, so a window's total takes one subtraction. `readings` is all
-// that this history was given, which only the proofs see. After a restore or a join, that's just
-// the end of the stream.
+// newest ticks since the last gap or estimate, so a window's total takes one subtraction.
+// `readings` is all that this history was given, which only the proofs see. After a restore or a
+// join, that's just the end of the stream.
 //
 // These rules are claims on the type, and not a `proved require` on each method, because an
 // importer can't rule out an overflow by one of those.
@@ -69,7 +69,9 @@ pub fn History.add(edit self, reading: Reading) {
 
   // Forgetting the history keeps any window from reaching across the gap.
   if @last_tick is some(previous) and reading.tick > previous + 1 { @earlier_sums.clear() }
-  @earlier_sums.push(@sum)
+
+  // An estimate's tick is missing too, so no window may include it.
+  if reading.is_estimate { @earlier_sums.clear() } else { @earlier_sums.push(@sum) }
   proof stream.size_is_limited(readings)
   proof stream.total_is_limited(readings)
   @sum += reading.amount

@@ -1,6 +1,7 @@
 // The terms in which the claims describe a whole stream. The code never stores one.
 
-pub data Reading { tick: Int, amount: Int }
+// An estimate is the caller's guess for a tick that wasn't measured.
+pub data Reading { tick: Int, amount: Int, is_estimate: Bool = false }
 
 // Lets a claim range over every stream. A plain list would stop at the size that memory can hold.
 pub spec data Stream { readings: List<Reading> }

@@ -8,7 +8,7 @@ must not panic
 must terminate
 
 import bytes
-import ./backlogs { Gauge, Lane, Surge, Tally, absorbs_every_burst, fits, is_backlog_of }
+import ./backlogs { Count, Gauge, Lane, Surge, Tally, absorbs_every_burst, fits, is_backlog_of }
 import ./contents { Contents, Queue }
 import ./envelope
 import ./records { RecordBook, is_best }
@@ -61,6 +61,7 @@ JoinError is Shown {
 }
 
 // `backlogs` and `gauges` have an entry for each rate, in the order that they were listed.
+// `tally` counts an estimate as it does any amount, and `estimates` says how many there were.
 //
 // The claims here are what rules out an overflow, and hold even after a forged save. That the
 // answers are right is claimed by each call, of every stream that the tracker `summarizes`.
@@ -71,6 +72,7 @@ pub type Tracker {
   pub readonly first_tick: Int?,
   pub readonly last_tick: Int?,
   tally: Tally,
+  estimates: Count,
 }
   claim @tally.fits_between(@first_tick, @last_tick)
   claim @book.history.goes_up_to(@last_tick) and @book.history.size() <= @tally.count
@@ -95,6 +97,7 @@ pub fn Tracker.new(durations: [Int], rates: [Int] = []) -> Tracker fails SetupEr
     first_tick: none,
     last_tick: none,
     tally: Tally {},
+    estimates: 0,
   }
 }
 
@@ -118,9 +121,21 @@ pub fn Tracker.add(edit self, tick: Int, amount: Int) fails OutOfOrder {
   claim @rates() == (old self).rates() and @book.durations() == (old @book).durations()
   claim @book.history.size() <= (@book.durations().max() else 0)
 
+  @take_in(Reading { tick, amount })
+}
+
+// Adds a guess for a tick whose reading was lost. The backlogs take it as they would any amount.
+// But its tick is still missing, so no stretch that includes it sets a record.
+pub fn Tracker.add_estimate(edit self, tick: Int, amount: Int) fails OutOfOrder {
+  @take_in(Reading { tick, amount, is_estimate: true })
+}
+
+inline fn Tracker.take_in(edit self, reading: Reading) fails OutOfOrder {
+  spec before = old self
+
+  Reading { tick, amount, is_estimate } = reading
   if @last_tick is some(last_tick) and tick <= last_tick { fail OutOfOrder { tick, last_tick } }
 
-  reading = Reading { tick, amount }
   @book.add(reading)
 
   // The backlogs are held over a gap. Draining them would assume that nothing arrived in it.
@@ -144,6 +159,7 @@ pub fn Tracker.add(edit self, tick: Int, amount: Int) fails OutOfOrder {
   }
 
   @tally = Tally { count: @tally.count + 1, total: @tally.total + amount }
+  if is_estimate { @estimates += 1 }
   if @first_tick is none { @first_tick = tick }
   @last_tick = tick
 
@@ -208,6 +224,7 @@ pub fn Tracker.join(edit self, later: Tracker) fails JoinError {
     total: @tally.total + later.tally.total,
   }
 
+  @estimates += later.estimates
   if @first_tick is none { @first_tick = next }
   @last_tick = later.last_tick
 
@@ -295,6 +312,7 @@ fn Tracker.of_contents(take saved: Contents) -> Tracker {
     first_tick: saved.first_tick,
     last_tick: saved.last_tick,
     tally: saved.tally,
+    estimates: 0,
   }
 }
 
@@ -343,15 +361,19 @@ pub fn Tracker.recommend(self, buffer: i128) -> Int? {
   backlogs.smallest_rate_that_fits(@backlogs, buffer)
 }
 
-// Returns how many of the ticks between the first and the last have no amount.
+// Returns how many of the ticks from the first to the last, with both included, have no measured
+// amount. So it counts those that have an estimate.
 pub fn Tracker.missing_ticks(self) -> i128 {
   claim every stream: Stream {
     if @summarizes(stream.readings) { result == skipped_ticks(stream.readings) }
   }
 
   (some(first), some(last)) = (@first_tick, @last_tick) else return 0
-  i128(last) - first + 1 - @tally.count
+  i128(last) - first + 1 - (@tally.count - @estimates)
 }
+
+// Returns how many of the missing ticks have an estimate.
+pub fn Tracker.estimated_ticks(self) -> i128 { @estimates }
 
 fn Tracker.has_rates_of(self, other: Tracker) -> Bool {
   @backlogs.map(backlog => backlog.rate) == other.backlogs.map(backlog => backlog.rate)

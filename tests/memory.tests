@@ -84,6 +84,13 @@ test "once history has been full, no later tick or gap takes any memory" {
   }
 }
 
+test "history uses the same room again after an estimate" {
+  var tracker = Tracker.new([100, 5], [3, 0])
+  _ = bytes_to_add(edit tracker, 0, 100)
+  expect sim.bytes_allocated(() => tracker.add_estimate(100, 9)) == 0
+  expect bytes_to_add(edit tracker, 101, 1000) == 0
+}
+
 test "a stream whose runs are all short takes only the room for one run" {
   var tracker = Tracker.new([1_000_000], [3])
   _ = bytes_to_add(edit tracker, 0, 10)

@@ -24,6 +24,7 @@ pub data Answers {
   first_tick: Int?,
   last_tick: Int?,
   missing_ticks: i128,
+  estimated_ticks: i128,
 }
 
 pub fn answers_of(tracker: Tracker) -> Answers {
@@ -33,6 +34,7 @@ pub fn answers_of(tracker: Tracker) -> Answers {
     first_tick: tracker.first_tick,
     last_tick: tracker.last_tick,
     missing_ticks: tracker.missing_ticks(),
+    estimated_ticks: tracker.estimated_ticks(),
   }
 }
 

@@ -72,3 +72,16 @@ test "ten times the history or the lists take about ten times that work at most"
   expect steps_to_put_together(3, one_to(500), []) <= 11 * steps_to_put_together(3, one_to(50), [])
   expect steps_to_put_together(3, [], one_to(500)) <= 11 * steps_to_put_together(3, [], one_to(50))
 }
+
+fn steps_to_estimate(duration: Int) -> Int {
+  var tracker = Tracker.new([duration], [3])
+  for tick in 0..duration { tracker.add(tick, 1) }
+
+  before = steps_so_far()
+  tracker.add_estimate(duration, 9)
+  steps_so_far() - before
+}
+
+test "an estimate is no slower, however much history it drops" {
+  expect 0 < steps_to_estimate(2000) <= steps_to_estimate(2)
+}
