@@ -4,12 +4,13 @@
 must not panic
 
 import bytes { Bytes }
-import ./backlogs { Backlog, Surge, Tally }
+import ./backlogs { Backlog, Count, Surge, Tally }
 import ./records { Record }
 
 pub data Queue { backlog: Backlog, surge: Surge }
 
-// `amounts` is the history, oldest first. Its last amount is `last_tick`'s.
+// `amounts` is the history, oldest first. Its last amount is `last_tick`'s. The first format has no
+// `estimates`.
 pub data Contents {
   records: List<Record>,
   queues: List<Queue>,
@@ -17,6 +18,7 @@ pub data Contents {
   last_tick: Int?,
   tally: Tally,
   amounts: List<Int>,
+  estimates: Count = 0,
 }
 
 pub Contents is Bytes
@@ -25,6 +27,7 @@ pub Contents is Bytes
 // from overflowing a later call. It doesn't show that the numbers agree with one another.
 pub fn Contents.is_in_range(self) -> Bool {
   @tally.is_in_range(@first_tick, @last_tick)
+    and @estimates <= @tally.count
     and @amounts.size <= min(@tally.count, records.longest_duration(@records))
     and @queues.all(queue => backlogs.is_in_range(queue.backlog, queue.surge, @tally))
 }

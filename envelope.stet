@@ -3,13 +3,15 @@
 // A save is the mark, its format (4 bytes), its whole size (8), the contents, and a CRC-32 (4) of
 // all that's between the mark and itself. Numbers are big-endian. Every later format has to keep
 // this envelope, or this release would call its saves damaged.
+//
+// Format 2 added the count of estimates. That field has a default, so both formats are read alike.
 
 must not panic
 
 import crc
 
 const mark = "SUSTAIND"
-const format = 1
+const format = 2
 const format_at = 8
 const size_at = 12
 const contents_at = 20
@@ -51,7 +53,7 @@ pub fn unwrap(save: [u8]) -> [u8] fails RestoreError {
   // The checksum leaves out the mark, so that a save with a damaged mark is still known for one.
   if not is_marked { fail :damaged }
   if save.be32(format_at) is some(found) and found > format { fail :later_format }
-  if save.be32(format_at) != format { fail :damaged }
+  if save.be32(format_at) == 0 { fail :damaged }
   save[contents_at..save.size - checksum_size]
 }
 
@@ -69,7 +71,7 @@ pub spec fn is_well_formed(save: [u8]) -> Bool {
   checksum_at = save.size - checksum_size
   checksum_at >= contents_at
     and save[..format_at] == mark.bytes
-    and big_endian(save[format_at..size_at]) == format
+    and 1 <= big_endian(save[format_at..size_at]) <= format
     and big_endian(save[size_at..contents_at]) == save.size
     and big_endian(save[checksum_at..]) == crc.crc32_of(0, save[format_at..checksum_at])
 }

@@ -15,8 +15,8 @@ test "other bytes aren't a save" {
 }
 
 test "a later format is told from damage" {
-  expect unwrap(in_format(1)) == "abc".bytes
-  expect unwrap(in_format(each(2, u32.max_value()))) fails :later_format
+  expect unwrap(in_format(each(1, 2))) == "abc".bytes
+  expect unwrap(in_format(each(3, u32.max_value()))) fails :later_format
   expect unwrap(in_format(0)) fails :damaged
 }
 

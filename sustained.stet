@@ -297,6 +297,7 @@ fn Tracker.contents(self) -> Contents {
     last_tick: @last_tick,
     tally: @tally,
     amounts: @book.history.amounts(),
+    estimates: @estimates,
   }
 }
 
@@ -312,7 +313,7 @@ fn Tracker.of_contents(take saved: Contents) -> Tracker {
     first_tick: saved.first_tick,
     last_tick: saved.last_tick,
     tally: saved.tally,
-    estimates: 0,
+    estimates: saved.estimates,
   }
 }
 

@@ -16,20 +16,24 @@ fn use_all(tracker: Tracker) {
   var after = copy before
   amount = each(Int.min_value(), Int.max_value())
   before.add(Int.min_value(), amount)
-  after.add(Int.max_value(), amount)
+  if each(true, false) {
+    after.add(Int.max_value(), amount)
+  } else {
+    after.add_estimate(Int.max_value(), amount)
+  }
 
   before.join(tracker) catch _ { before = tracker }
   if before.last_tick is some(last) and last < Int.max_value() { before.add(last + 1, amount) }
   before.join(after) catch _ {}
   _ = before.recommend(0)
-  expect before.missing_ticks() >= 0
+  expect before.missing_ticks() >= before.estimated_ticks() >= 0
   expect Tracker.restore(before.save()).contents() == before.contents()
 }
 
 test "a forgery whose numbers are out of range is refused" {
   var saved = genuine()
   too_much = i128(Int.max_value()) * 4 + 1
-  match each(0..14) {
+  match each(0..15) {
     0 => saved.first_tick = none
     1 => saved.last_tick = none
     2 => saved.first_tick = 4
@@ -43,6 +47,7 @@ test "a forgery whose numbers are out of range is refused" {
     10 => saved.queues[1].backlog.peak = too_much
     11 => saved.queues[1].surge.height = -1
     12 => saved.queues[1].surge.height -= 1
+    13 => saved.estimates = saved.tally.count + 1
     else => saved.queues[1].surge.height = too_much
   }
 
@@ -64,6 +69,7 @@ test "a forgery with every number at a limit overflows no later call" {
     last_tick: Int.max_value() - margin,
     tally: Tally { count, total },
     amounts: [Int.min_value(), Int.min_value(), Int.max_value()],
+    estimates: each(0, count),
   }
 
   // The greatest total needs a full surge if it's never served, and so does draining the peak.

@@ -65,11 +65,16 @@ test "no stretch that includes an estimate or reaches across one sets a record" 
   expect tracker.best(3) is none
 }
 
-test "a join carries a backlog through estimates, and counts those on both sides" {
+test "a join carries a backlog through estimates, and counts them, even after a restore" {
   var tracker = tracker_of([2], [5], [(0, 9), (1, 9)]), later = Tracker.new([2], [5])
   tracker.add_estimate(2, 7)
   later.add_estimate(10, 8)
   later.add(12, 6)
+  if each(true, false) {
+    tracker = Tracker.restore(tracker.save())
+    later = Tracker.restore(later.save())
+  }
+
   tracker.join(later)
   expect tracker.backlogs == [Backlog { rate: 5, current: 14, peak: 14, peak_tick: 12 }]
   expect tracker.best(2) == Stretch { first_tick: 0, last_tick: 1, total: 18 }

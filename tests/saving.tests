@@ -84,7 +84,24 @@ test "the largest amounts at the farthest ticks are joined and saved exactly" {
   expect tracker.missing_ticks() == twice
 }
 
-// Users have saves like this one. Never change it, and add another for each new format.
+test "the largest estimates at the farthest ticks are saved exactly" {
+  var tracker = Tracker.new([], [0])
+  tracker.add_estimate(Int.min_value(), Int.max_value())
+  tracker.add_estimate(Int.max_value(), Int.max_value())
+  tracker = restarted(tracker)
+  expect tracker.backlogs[0].current == 18446744073709551614
+  expect tracker.missing_ticks() == 18446744073709551616 and tracker.estimated_ticks() == 2
+}
+
+test "a save that ends with an estimate lets no stretch reach across it" {
+  var tracker = tracker_of([2], [], [(0, 1), (1, 8)])
+  tracker.add_estimate(2, 50)
+  tracker = restarted(tracker)
+  tracker.add(3, 9)
+  expect tracker.best(2) == Stretch { first_tick: 0, last_tick: 1, total: 9 }
+}
+
+// Users have saves like these. Never change them, and add another for each new format.
 const format_1: List<Text> = [
   "5355535441494e440000000100000000000000d786ed44997ddf8fb692bea0d5a1ed022c01feff822d9645e462",
   "001f28010000000000800508a3023814add283df8f2d96d5a1211ffeffffffffffff7f230383df8f2d96d5a123",
@@ -109,4 +126,39 @@ test "a save in the first format opens, and carries on" {
   fed.add(9, high)
   expect answers_of(opened) == answers_of(fed)
   expect opened.best(3) == Stretch { first_tick: 7, last_tick: 9, total: i128(high) + 298 }
+}
+
+// The last release without estimates made this, of duration 2, rate 3, and 0:6, 1:6 and 4:1.
+const before_estimates: List<Text> = [
+  "5355535441494e4400000001000000000000005b86ed44997ddf8fb692bea0d5a14101822d9645e40d0304a102",
+  "3814add283df8f2d96d5a1010c0002a102eaa2a9c882f26bff6e0106844c2a0d2ce432bf6201060304001419cf",
+  "58",
+]
+
+test "a save in the first format has no estimates, and can be given some" {
+  var opened = Tracker.restore(codec.from_hex(before_estimates.join("")) else panic("it's hex"))
+  expect opened.missing_ticks() == 2 and opened.estimated_ticks() == 0
+
+  opened.add_estimate(6, 9)
+  expect opened.backlogs == [Backlog { rate: 3, current: 10, peak: 10, peak_tick: 6 }]
+  expect opened.missing_ticks() == 4 and opened.estimated_ticks() == 1
+}
+
+const format_2: List<Text> = [
+  "5355535441494e4400000002000000000000009687ed44805f997ddf8fb692bea0d5a1ed022c01feff02822d96",
+  "45e462011928010408a2023814add2e00383df8f2d96d5a107192c010701a202eaa2a9c882f26bff6e07620119",
+  "1b01844c2a0d2ce432bf62076201191b0105620119140182f26bff6e076201192a01844c2a0d2ce432bf620762",
+  "01192a0100620119280123a608accf",
+]
+
+test "a save in the second format opens, and carries on" {
+  var opened = Tracker.restore(codec.from_hex(format_2.join("")) else panic("it's hex"))
+  var fed = Tracker.new([3, 1], [5, 0])
+  for tick in [-4, -3] { fed.add_estimate(tick, Int.max_value()) }
+  for (tick, amount) in [(7, 300), (8, -2)] { fed.add(tick, amount) }
+  expect answers_of(opened) == answers_of(fed)
+
+  opened.add(9, 1)
+  expect opened.best(3) == Stretch { first_tick: 7, last_tick: 9, total: 299 }
+  expect opened.missing_ticks() == 11 and opened.estimated_ticks() == 2
 }

@@ -10,6 +10,8 @@ type Step =
   | burst(Small, Small, Small)
   | small(Small)
   | large(Int)
+  | small_estimate(Small)
+  | large_estimate(Int)
   | skip
   | restart
   | begin_another
@@ -19,6 +21,10 @@ type Steps = List<Step> where it.size <= 40
 
 // `whole` is given every amount from `tracker`'s first on, and is never saved or joined.
 type Piece { tracker: Tracker, whole: Tracker }
+
+fn give(edit tracker: Tracker, tick: Int, amount: Int, is_estimate: Bool) {
+  if is_estimate { tracker.add_estimate(tick, amount) } else { tracker.add(tick, amount) }
+}
 
 fn join_last_two(edit pieces: List<Piece>) {
   later = pieces.pop() else panic("there are two pieces")
@@ -40,6 +46,8 @@ test "however a stream is split, the answers are one tracker's" (
       :burst(a, b, c) => amounts = [a, b, c]
       :small(amount) => amounts = [amount]
       :large(amount) => amounts = [amount]
+      :small_estimate(amount) => amounts = [amount]
+      :large_estimate(amount) => amounts = [amount]
       :skip => tick += 1
       :restart => for edit piece in pieces { piece.tracker = Tracker.restore(piece.tracker.save()) }
       :begin_another => {
@@ -49,10 +57,11 @@ test "however a stream is split, the answers are one tracker's" (
       :join => if pieces.size > 1 { join_last_two(edit pieces) }
     }
 
+    is_estimate = step is :small_estimate(_) | :large_estimate(_)
     for amount in amounts {
-      for edit piece in pieces { piece.whole.add(tick, amount) }
+      for edit piece in pieces { give(edit piece.whole, tick, amount, is_estimate) }
       edit newest = pieces[pieces.size - 1]
-      newest.tracker.add(tick, amount)
+      give(edit newest.tracker, tick, amount, is_estimate)
       expect answers_of(newest.tracker) == answers_of(newest.whole)
       tick += 1
     }
