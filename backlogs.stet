@@ -2,7 +2,7 @@
 
 must not panic
 
-import ./stream { Reading, total_of }
+import ./stream { Reading, has_same_amounts, total_of }
 
 // `current` is what's waiting after the last tick's service, and `peak` is the most that ever was.
 // The peak is the burst allowance that the stream needs at this rate. `peak_tick` is when it was
@@ -134,7 +134,7 @@ pub fn smallest_rate_that_fits(backlogs: [Backlog], buffer: i128) -> Int? {
 
 // The rest of this file is only for the proofs, and is never compiled.
 
-// What's left waiting after these readings. Missing ticks bring nothing and serve nothing.
+// What's left waiting after these readings. Skipped ticks bring nothing and serve nothing.
 pub spec fn waiting(readings: [Reading], rate: Int) -> Int {
   claim result >= 0
   claim if rate >= 0 { result <= readings.size * Int.max_value() }
@@ -163,6 +163,28 @@ spec fn first_reaches(readings: [Reading], at: Int, rate: Int, level: Int) -> Bo
   0 <= at < readings.size
     and waiting(readings[..at + 1], rate) == level
     and every count in 0..=at { waiting(readings[..count], rate) < level }
+}
+
+// A stream has only one backlog at each rate, whichever of its readings are estimates.
+pub proof fn backlog_is_the_same(a: Backlog, b: Backlog, of_a: [Reading], of_b: [Reading]) {
+  require is_backlog_of(a, of_a) and is_backlog_of(b, of_b)
+  require a.rate == b.rate and has_same_amounts(of_a, of_b)
+  claim a == b
+
+  waiting_is_the_same(of_a, of_b, a.rate)
+  prove every count in 0..=of_a.size {
+    waiting(of_a[..count], a.rate) == waiting(of_b[..count], a.rate)
+  } by {
+    waiting_is_the_same(of_a[..count], of_b[..count], a.rate)
+  }
+}
+
+proof fn waiting_is_the_same(a: [Reading], b: [Reading], rate: Int) {
+  require has_same_amounts(a, b)
+  claim waiting(a, rate) == waiting(b, rate)
+  decreases a.size
+
+  if a.size > 0 { waiting_is_the_same(a[..a.size - 1], b[..b.size - 1], rate) }
 }
 
 // Says what fitting means without a queue: no span brings more than is served in it, plus the

@@ -143,17 +143,19 @@ pub spec fn History.is_end_of(self, readings: [Reading]) -> Bool {
     }
 }
 
-// How many readings there have been since the last gap.
+// How many readings there have been since the last gap or estimate.
 spec fn run_length(readings: [Reading]) -> Int {
-  claim min(readings.size, 1) <= result <= readings.size
+  claim 0 <= result <= readings.size
+  claim if readings.last() is some(last) { (result == 0) == last.is_estimate }
 
   size = readings.size
+  if size > 0 and readings[size - 1].is_estimate { return 0 }
   if size < 2 { return size }
   if readings[size - 1].tick != readings[size - 2].tick + 1 { return 1 }
   run_length(readings[..size - 1]) + 1
 }
 
-// The newest window is complete just when it fits in the run since the last gap.
+// The newest window is complete just when it fits in the run since the last gap or estimate.
 proof fn run_is_complete(readings: [Reading], duration: Int) {
   require duration >= 1
   claim is_complete(readings, readings.size - duration, duration)

@@ -8,19 +8,24 @@ pub spec data Stream { readings: List<Reading> }
 
 pub spec fn total_of(readings: [Reading]) -> Int { readings.sum(reading => reading.amount) }
 
+pub spec fn estimates_in(readings: [Reading]) -> Int {
+  readings.count(reading => reading.is_estimate)
+}
+
 pub spec fn is_in_order(readings: [Reading]) -> Bool {
   every later in 0..readings.size {
     every earlier in 0..later { readings[earlier].tick < readings[later].tick }
   }
 }
 
-// Whether `duration` readings begin at position `from`, with no tick missing between them.
+// Whether `duration` readings begin at position `from`, all measured and with no tick skipped.
 pub spec fn is_complete(readings: [Reading], from: Int, duration: Int) -> Bool {
   0 <= from < from + duration <= readings.size
     and every at in from..from + duration { readings[at].tick == readings[from].tick + (at - from) }
+    and every at in from..from + duration { not readings[at].is_estimate }
 }
 
-// Whether at least one tick is missing between two streams, if both have any.
+// Whether at least one tick is skipped between two streams, if both have any.
 pub spec fn is_apart(earlier: [Reading], later: [Reading]) -> Bool {
   earlier.size == 0 or later.size == 0 or earlier[earlier.size - 1].tick + 1 < later[0].tick
 }
@@ -34,6 +39,22 @@ pub spec fn skipped_ticks(readings: [Reading]) -> Int {
   size = readings.size
   if size < 2 { return 0 }
   skipped_ticks(readings[..size - 1]) + (readings[size - 1].tick - readings[size - 2].tick - 1)
+}
+
+// How many ticks have no measured amount, from the first to the last with both included.
+pub spec fn unmeasured_ticks(readings: [Reading]) -> Int {
+  (some(first), some(last)) = (readings.first(), readings.last()) else return 0
+  last.tick - first.tick + 1 - readings.count(reading => not reading.is_estimate)
+}
+
+pub spec fn as_ordinary(readings: [Reading]) -> [Reading] {
+  readings.map(reading => Reading { ..reading, is_estimate: false })
+}
+
+// Whether two streams differ only in which of their readings are estimates.
+pub spec fn has_same_amounts(a: [Reading], b: [Reading]) -> Bool {
+  a.size == b.size
+    and every at in 0..a.size { a[at].tick == b[at].tick and a[at].amount == b[at].amount }
 }
 
 // No two readings share a tick, so there are too few for their 64-bit amounts to overflow an i128.

@@ -12,7 +12,10 @@ import ./backlogs { Count, Gauge, Lane, Surge, Tally, absorbs_every_burst, fits,
 import ./contents { Contents, Queue }
 import ./envelope
 import ./records { RecordBook, is_best }
-import ./stream { Reading, Stream, is_apart, is_in_order, skipped_ticks }
+import ./stream {
+  Reading, Stream, as_ordinary, estimates_in, is_apart, is_in_order, skipped_ticks,
+  unmeasured_ticks,
+}
 import ./timeline
 
 pub type Stretch = records.Stretch
@@ -74,7 +77,7 @@ pub type Tracker {
   tally: Tally,
   estimates: Count,
 }
-  claim @tally.fits_between(@first_tick, @last_tick)
+  claim @tally.fits_between(@first_tick, @last_tick) and @estimates <= @tally.count
   claim @book.history.goes_up_to(@last_tick) and @book.history.size() <= @tally.count
   claim @gauges.size == @backlogs.size
     and every at in 0..@backlogs.size { @gauges[at].is_in_range(@backlogs[at], @tally) }
@@ -127,6 +130,26 @@ pub fn Tracker.add(edit self, tick: Int, amount: Int) fails OutOfOrder {
 // Adds a guess for a tick whose reading was lost. The backlogs take it as they would any amount.
 // But its tick is still missing, so no stretch that includes it sets a record.
 pub fn Tracker.add_estimate(edit self, tick: Int, amount: Int) fails OutOfOrder {
+  spec before = old self
+
+  claim fails == (old @last_tick is some(last) and tick <= last)
+  claim if fails OutOfOrder(refused) {
+    refused.tick == tick and refused.last_tick == old @last_tick
+  }
+
+  claim if fails { identical(self, old self) }
+  claim every stream: Stream {
+    if succeeds and before.summarizes(stream.readings) {
+      @summarizes(stream.readings + [Reading { tick, amount, is_estimate: true }])
+    }
+  }
+
+  claim @rates() == (old self).rates() and @book.durations() == (old @book).durations()
+  claim @book.history.size() <= (@book.durations().max() else 0)
+
+  // A guess never makes a record.
+  claim @book.records == old @book.records
+
   @take_in(Reading { tick, amount, is_estimate: true })
 }
 
@@ -366,7 +389,10 @@ pub fn Tracker.recommend(self, buffer: i128) -> Int? {
 // amount. So it counts those that have an estimate.
 pub fn Tracker.missing_ticks(self) -> i128 {
   claim every stream: Stream {
-    if @summarizes(stream.readings) { result == skipped_ticks(stream.readings) }
+    if @summarizes(stream.readings) {
+      result == skipped_ticks(stream.readings) + estimates_in(stream.readings)
+        and result == unmeasured_ticks(stream.readings)
+    }
   }
 
   (some(first), some(last)) = (@first_tick, @last_tick) else return 0
@@ -374,7 +400,15 @@ pub fn Tracker.missing_ticks(self) -> i128 {
 }
 
 // Returns how many of the missing ticks have an estimate.
-pub fn Tracker.estimated_ticks(self) -> i128 { @estimates }
+pub fn Tracker.estimated_ticks(self) -> i128 {
+  claim every stream: Stream {
+    if @summarizes(stream.readings) { result == estimates_in(stream.readings) }
+  }
+
+  claim 0 <= result <= @missing_ticks()
+
+  @estimates
+}
 
 fn Tracker.has_rates_of(self, other: Tracker) -> Bool {
   @backlogs.map(backlog => backlog.rate) == other.backlogs.map(backlog => backlog.rate)
@@ -397,6 +431,7 @@ spec fn Tracker.summarizes(self, readings: [Reading]) -> Bool {
     and @first_tick == readings.first()?.tick
     and @last_tick == readings.last()?.tick
     and @tally.summarizes(readings)
+    and @estimates == estimates_in(readings)
     and @book.summarizes(readings)
     and every at in 0..@backlogs.size { @gauges[at].summarizes(@backlogs[at], @tally, readings) }
 }
@@ -438,6 +473,7 @@ spec fn Tracker.holds(self, saved: Contents) -> Bool {
     and saved.first_tick == @first_tick
     and saved.last_tick == @last_tick
     and saved.tally == @tally
+    and saved.estimates == @estimates
     and @book.history.holds(saved.amounts)
     and saved.queues.size == @backlogs.size
     and every at, queue in saved.queues {
@@ -445,6 +481,32 @@ spec fn Tracker.holds(self, saved: Contents) -> Bool {
         and queue.surge.height == @lane(at).height()
         and queue.surge.tick == @lane(at).tick()
     }
+}
+
+// The backlogs and recommendations are what they'd be if each estimate had been an ordinary amount.
+claim every stream: Stream {
+  every a: Tracker {
+    every b: Tracker {
+      if a.summarizes(stream.readings)
+          and b.summarizes(as_ordinary(stream.readings))
+          and a.rates() == b.rates() {
+        a.backlogs == b.backlogs
+          and every buffer: i128 { a.recommend(buffer) == b.recommend(buffer) }
+      }
+    }
+  }
+} by {
+  estimates_queue_as_amounts(a, b, stream.readings)
+}
+
+proof fn estimates_queue_as_amounts(a: Tracker, b: Tracker, readings: [Reading]) {
+  require a.summarizes(readings) and b.summarizes(as_ordinary(readings)) and a.rates() == b.rates()
+  claim a.backlogs == b.backlogs
+
+  prove every at in 0..a.backlogs.size { a.backlogs[at] == b.backlogs[at] } by {
+    prove a.backlogs[at].rate == a.rates()[at] == b.rates()[at] == b.backlogs[at].rate
+    backlogs.backlog_is_the_same(a.backlogs[at], b.backlogs[at], readings, as_ordinary(readings))
+  }
 }
 
 proof fn tracker_carries_on(before: Tracker, after: Tracker, earlier: [Reading], reading: Reading) {
@@ -456,6 +518,7 @@ proof fn tracker_carries_on(before: Tracker, after: Tracker, earlier: [Reading],
     and after.last_tick == reading.tick
   require after.tally.summarizes(readings)
     and records.is_next_book(before.book, after.book, reading)
+  require after.estimates == estimates_in(readings)
   require after.backlogs.size == before.backlogs.size
   require every at in 0..after.backlogs.size {
     after.lane(at).is_next_after(before.lane(at), reading)
@@ -486,6 +549,7 @@ proof fn tracker_survives_join(
     and joined.last_tick == later.last_tick
   require joined.tally.summarizes(readings)
     and records.is_joined_book(earlier.book, later.book, joined.book)
+  require joined.estimates == earlier.estimates + later.estimates
   require joined.backlogs.size == earlier.backlogs.size == later.backlogs.size
   require every at in 0..joined.backlogs.size {
     joined.lane(at).is_join_of(earlier.lane(at), later.lane(at))

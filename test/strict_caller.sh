@@ -25,10 +25,12 @@ import metrics/sustained { Timeline, Tracker }
 // Makes every public call, on values that the prover knows nothing about.
 fn use_all(edit tracker: Tracker, timeline: Timeline, moment: Moment, number: Int, buffer: i128) {
   tracker.add(timeline.tick_at(moment), number) catch e { _ = "{e}" }
+  tracker.add_estimate(number, number) catch e { _ = "{e}" }
   _ = tracker.best(number) catch e { _ = "{e}" }
   _ = tracker.records()
   _ = tracker.recommend(buffer)
   _ = tracker.missing_ticks()
+  _ = tracker.estimated_ticks()
   _ = timeline.start_of(number)
 }
 
