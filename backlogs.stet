@@ -171,7 +171,7 @@ pub proof fn backlog_is_the_same(a: Backlog, b: Backlog, of_a: [Reading], of_b: 
   require a.rate == b.rate and has_same_amounts(of_a, of_b)
   claim a == b
 
-  waiting_is_the_same(of_a, of_b, a.rate)
+  // The queues match at every point, so their peaks do too, and are first reached together.
   prove every count in 0..=of_a.size {
     waiting(of_a[..count], a.rate) == waiting(of_b[..count], a.rate)
   } by {
@@ -355,7 +355,6 @@ proof fn surge_carries_on(
   }
 
   prove every count in 0..=earlier.size { readings[..count] == earlier[..count] }
-  prove readings[..earlier.size + 1] == readings
   prove if newest > height { first_surges_to(readings, earlier.size, rate, newest) }
 }
 

@@ -248,6 +248,7 @@ proof fn best_of_two(a: Stretch?, b: Stretch?, duration: Int, first: [Reading], 
         and (total < best.total or (total == best.total and best.first_tick <= both[from].tick))
     }
   } by {
+    // So whichever record beat the window in its own stream still does.
     window_is_on_one_side(first, second, from, duration)
   }
 }

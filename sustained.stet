@@ -504,7 +504,6 @@ proof fn estimates_queue_as_amounts(a: Tracker, b: Tracker, readings: [Reading])
   claim a.backlogs == b.backlogs
 
   prove every at in 0..a.backlogs.size { a.backlogs[at] == b.backlogs[at] } by {
-    prove a.backlogs[at].rate == a.rates()[at] == b.rates()[at] == b.backlogs[at].rate
     backlogs.backlog_is_the_same(a.backlogs[at], b.backlogs[at], readings, as_ordinary(readings))
   }
 }
