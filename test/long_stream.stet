@@ -1,5 +1,6 @@
 // Feeds a tracker three million ticks, with efforts planted in them whose totals are known. It's
-// also fed them in two pieces, which are saved, restored and joined.
+// also fed them in two pieces, which are saved, restored and joined, and with half of them as
+// estimates.
 import sustained { Stretch, Tracker }
 
 const ticks = 3_000_000
@@ -42,6 +43,23 @@ fn check(tracker: Tracker) {
   if tracker.first_tick != 0 or tracker.missing_ticks() != 1 { panic("the coverage is wrong") }
 }
 
+fn check_estimates() {
+  var tracker = Tracker.new([1, 2], [50, 1, 40])
+  for tick in 0..ticks {
+    if tick == missing_tick { continue }
+    amount = amount_at(tick)
+    if tick % 2 == 0 { tracker.add_estimate(tick, amount) } else { tracker.add(tick, amount) }
+  }
+
+  tracker = Tracker.restore(tracker.save())
+  if tracker.backlogs != tracker_of(0, ticks).backlogs { panic("estimates changed a backlog") }
+  best = Stretch { first_tick: 1_199_801, last_tick: 1_199_801, total: 50 }
+  if tracker.best(1) != best or tracker.best(2) is not none { panic("an estimate set a record") }
+  if tracker.missing_ticks() != ticks / 2 or tracker.estimated_ticks() != ticks / 2 - 1 {
+    panic("the estimates are miscounted")
+  }
+}
+
 fn main() {
   check(tracker_of(0, ticks))
 
@@ -51,6 +69,7 @@ fn main() {
   joined.join(Tracker.restore(tracker_of(missing_tick, saved_at).save()))
   for tick in saved_at..ticks { joined.add(tick, amount_at(tick)) }
   check(joined)
+  check_estimates()
 
   var steady = Tracker.new([60], [5])
   for tick in 0..1_000_000 { steady.add(tick, 7) }

@@ -149,6 +149,13 @@ test "a save takes 8 bytes a tick of history at most, and a little for each dura
   expect tracker.save().size <= 8 * max(held, 1) + 150 + listed * (60 + 120)
 }
 
+test "a save holds no history from before an estimate" {
+  var tracker = Tracker.new([300], [5])
+  for tick in 0..300 { tracker.add(tick, Int.max_value()) }
+  tracker.add_estimate(300, 7)
+  expect tracker.save().size <= 150 + 60 + 120
+}
+
 test "a save of three amounts is small, however long the duration" {
   var tracker = Tracker.new([1_000_000_000], [5])
   for tick in 0..3 { tracker.add(tick, 7) }
