@@ -26,6 +26,10 @@ fn main() {
   ride.add(100, 12)
   season.join(ride)
   Console.print("{season.missing_ticks()} ticks missing")  // 94 ticks missing
+
+  // Tick 101's reading was lost. A guess for it counts toward the backlogs, but it's still missing.
+  season.add_estimate(101, 11)
+  Console.print("{season.estimated_ticks()} of {season.missing_ticks()} guessed")  // 1 of 95 guessed
 }
 ```
 
@@ -36,27 +40,40 @@ demo/main.stet prints a fuller report, with dates. Run it with `stet run demo/ma
 |-|-|
 | `Tracker.new(durations, rates)` | Takes durations in ticks and rates in amounts per tick, in any order. It fails on a duration below 1 or a negative rate. |
 | `add(tick, amount)` | Adds one tick's amount. Ticks that were skipped are missing. It fails unless the tick is after `last_tick`. |
+| `add_estimate(tick, amount)` | Adds your guess for a tick whose reading was lost, as below. It fails just as `add` does. |
 | `best(duration)` | Returns the record stretch (`first_tick`, `last_tick` and `total`), or none if there's been no complete one. It fails if the duration wasn't listed. |
 | `records()` | Returns every `duration` with its `best`, in the order listed. |
 | `backlogs` | Has each `rate` in the order listed, with its `current` backlog, its `peak`, and the `peak_tick` when that was first reached. The peak is the burst allowance that the rate needs. |
 | `recommend(buffer)` | Returns the smallest listed rate whose backlog was never over the buffer, or none. |
-| `first_tick`, `last_tick` | Are the ticks of the first and the last amount, or none before any. |
-| `missing_ticks()` | Returns how many ticks between those two have no amount, as an i128. It's 0 before any amount. |
+| `first_tick`, `last_tick` | Are the ticks of the first and the last amount or estimate, or none before any. |
+| `missing_ticks()` | Returns how many ticks have no measured amount, from the first to the last with both included, as an i128. It's 0 at the start. |
+| `estimated_ticks()` | Returns how many estimates the tracker has taken, as an i128. They're among the missing ticks. |
 | `save()` | Returns the tracker's state as bytes, for you to store. |
 | `Tracker.restore(bytes)` | Returns the tracker that was saved, which carries on as if it had never stopped. It fails with a `RestoreError`: `:not_a_save`, `:later_format` or `:damaged`. |
-| `join(later)` | Takes in a later tracker, as if its amounts had been added to this one, and leaves `later` as it was. It fails with a `JoinError`, as below. |
+| `join(later)` | Takes in a later tracker, as if its amounts and estimates had been added to this one, and leaves `later` as it was. It fails with a `JoinError`, as below. |
 | `Timeline { start, tick_length }` | Converts a date to a tick with `tick_at(moment)`, and back with `start_of(tick)`. |
 
 Ticks and amounts can be any Int. Totals and backlogs are i128s, so they're always exact.
 
-Each tick, a backlog gains the amount and loses the rate, and never goes below zero. **During missing
-ticks it stays as it was,** since nobody knows what arrived. If you know that nothing did, add zeros.
-A recommended rate only covers the amounts that were added, so it can be too small for a missed burst.
-`missing_ticks()` says how much it didn't see.
+Each tick, a backlog gains the amount and loses the rate, and never goes below zero. **During ticks
+that you skip it stays as it was,** since nobody knows what arrived. If you know that nothing did, add
+zeros. A recommended rate only covers what was added, so it can be too small for a missed burst.
+`missing_ticks() - estimated_ticks()` is how many ticks it knew nothing about.
 
 **One wrong date shuts out the true ones.** A tick may be any distance ahead, so after one that's far
 in the future, such as milliseconds given for seconds, every true tick fails as out of order. The way
 back is your last save from before it.
+
+## Estimates
+Collectors tend to lose readings when the load is highest, so skipping those ticks can get you too low
+a rate. `add_estimate` lets you put in a guess, which can be any Int, without passing it off as measured.
+- **The backlogs and the recommendation take it as an ordinary amount.** It can set a peak or drain a
+  queue.
+- **Its tick is still missing,** even if it's the first or the last. So it's in `missing_ticks()`, and
+  **no stretch that includes it sets a record.**
+- Its tick has to be after `last_tick`, and then becomes `last_tick`. So a real amount can't replace it
+  later, and a join is checked against it as it would be against any other.
+- Estimates and both counts carry through saves, restores and joins.
 
 ## Joining
 A backlog that the earlier tracker left carries into the later one, so it can raise a peak or move its
@@ -71,24 +88,26 @@ A join that's refused changes nothing, and gives the first of these reasons that
    unbroken stream, restore and go on adding.
 
 ## Saves
-Later releases will open today's saves. A save holds ticks and not dates, so keep your Timeline
-beside it, and only join trackers that number their ticks the same way.
+Later releases will open today's saves. A save from before there were estimates opens with none. The
+releases of that time refuse today's saves as `:later_format`, even those with no estimates, so upgrade
+the programs that read saves first. A save holds ticks and not dates, so keep your Timeline beside it,
+and only join trackers that number their ticks the same way.
 
 A save has its length and a CRC-32, which catch accidents. **They don't stop a forgery,** so sign a
 save if someone you don't trust could change it. Restoring checks that the lists are ones that `new`
-would take, that the history is no longer than they need, and that the count of amounts, their total
-and the backlogs are within what the first and last ticks allow. That's enough to keep every call
-safe. Everything else is taken on trust: the lists, each record's total and ticks, the amounts in the
-history, the first and last ticks, how many are missing, and each backlog, its peak, that peak's tick
-and its effect on a join. So a forged save can give any answers, even impossible ones, and passes
-them on to a tracker that it's joined with.
+would take, that the history is no longer than they need, and that the counts of amounts and estimates,
+their total and the backlogs are within what the first and last ticks allow. That's enough to keep
+every call safe. Everything else is taken on trust: the lists, each record's total and ticks, the
+amounts in the history, the first and last ticks, how many are missing or estimated, and each backlog,
+its peak, that peak's tick and its effect on a join. So a forged save can give any answers, even
+impossible ones, and passes them on to a tracker that it's joined with.
 
 ## Cost
 An `add` takes time in proportion to the number of durations and rates, however long the durations or
 the gaps are, apart from the few that make history's list grow. History has a 16-byte entry for each
 tick of the longest duration, in a list that grows as ticks arrive. The list doubles its room when
 it's full, but never past what that duration needs. Allow up to as much again while it moves, or
-while a join replaces it.
+while a join replaces it. An estimate takes time as an `add` does, and ends the history as a gap does.
 
 Saving, restoring and joining take time in proportion to the lists and the history. A save takes at
 most 8 bytes for each tick of history, 60 for each duration, 120 for each rate and 150 more. Restoring
@@ -101,21 +120,23 @@ With 30 days of seconds in its history, a tracker was saved, restored and joined
 
 ## What's proved
 These hold for every stream, however it was split by saves, restores and joins, and are stated
-against all the amounts that were ever added.
-- Each record is a stretch that really happened, with no tick missing and the right total and ticks.
-  No complete stretch of that length has a greater total, or an equal one that began earlier. A
-  duration has no record only if it has had no complete stretch.
+against all the amounts and estimates that were ever added.
+- Each record is a stretch that really happened, with no tick skipped or estimated, and the right
+  total and ticks. No complete stretch of that length has a greater total, or an equal one that began
+  earlier. A duration has no record only if it has had no complete stretch.
 - Each backlog, its peak and its peak's tick are right, by the rule above.
 - The recommended rate is the smallest listed one whose backlog was never over the buffer, and there's
   none only if no rate fits. It's also the smallest at which no span of amounts added up to more than
   the buffer plus the service of those amounts' ticks.
-- The first tick, the last tick and the number of missing ticks are right.
+- The backlogs and recommendations are the same as if each estimate had been an ordinary amount.
+- The first tick, the last tick and the numbers of missing ticks and of estimates are right.
 - Every save opens, with its lists in their order. One that's cut short, has bytes put on its end or
   has any one byte changed never does.
 - History never has more entries than the longest duration has ticks. That counts entries, and
   not bytes.
-- `new`, `add` and `best` fail just when the table says, and an `add` that fails changes nothing.
-  A failure holds a duration, rate or tick that was at fault, and `add`'s also holds `last_tick`.
+- `new`, `add`, `add_estimate` and `best` fail just when the table says, and an amount or an estimate
+  that's refused changes nothing. A failure holds a duration, rate or tick that was at fault, and a
+  tick's also holds `last_tick`.
 - A join fails just for the reasons above, with the first that applies, and then changes nothing.
 - A Timeline gives the tick that a moment falls in, and the moment when a tick starts.
 - No call overflows, panics or loops forever, short of running out of memory, even on a forged save
@@ -129,10 +150,11 @@ panics in your code, so test a length that comes from outside first. The tests s
 ## What's only tested
 - The text of each failure, and which value `new` reports if several are bad.
 - The bytes of memory. History takes none until ticks arrive, never has more room than the longest
-  duration needs, and uses the same room again after a gap.
+  duration needs, and uses the same room again after a gap or an estimate.
 - That an `add` does no more work for a long duration or a long gap than for a short one, and that
-  its work grows no faster than the number of durations and rates.
-- Which of its three reasons a failed restore gives, and that a save in the first format still opens.
+  its work grows no faster than the number of durations and rates. That an estimate does no more
+  work for dropping a long history than a short one.
+- Which of its three reasons a failed restore gives, and that the saves kept from each format open.
 - The size of a save, the memory that restoring and joining take, and that their work and saving's
   depend only on the lists and the history.
 - That the example above runs in a new project, and prints what its comments say.
