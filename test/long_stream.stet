@@ -44,14 +44,14 @@ fn check(tracker: Tracker) {
 }
 
 fn check_estimates() {
-  var tracker = Tracker.new([1, 2], [50, 1, 40])
+  var fed = Tracker.new([1, 2], [50, 1, 40])
   for tick in 0..ticks {
     if tick == missing_tick { continue }
     amount = amount_at(tick)
-    if tick % 2 == 0 { tracker.add_estimate(tick, amount) } else { tracker.add(tick, amount) }
+    if tick % 2 == 0 { fed.add_estimate(tick, amount) } else { fed.add(tick, amount) }
   }
 
-  tracker = Tracker.restore(tracker.save())
+  tracker = Tracker.restore(fed.save())
   if tracker.backlogs != tracker_of(0, ticks).backlogs { panic("estimates changed a backlog") }
   best = Stretch { first_tick: 1_199_801, last_tick: 1_199_801, total: 50 }
   if tracker.best(1) != best or tracker.best(2) is not none { panic("an estimate set a record") }
