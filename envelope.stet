@@ -31,6 +31,7 @@ RestoreError is Shown {
 
 pub fn wrap(contents: [u8]) -> List<u8> {
   claim is_well_formed(result) and contents_of(result) == contents
+  claim big_endian(result[format_at..size_at]) == format
 
   var save = copy mark.bytes
   save.put_be32(format)
