@@ -119,15 +119,17 @@ took about 3 seconds and 41 MB. A day of seconds, at every duration up to an hou
 With 30 days of seconds in its history, a tracker was saved, restored and joined in under 0.2 seconds.
 
 ## What's proved
-These hold for every stream, however it was split by saves, restores and joins, and are stated
-against all the amounts and estimates that were ever added.
+These hold for every stream of amounts and estimates, however it was split by saves, restores and
+joins. They cover the saves that this release makes. An earlier release's saves also open with the
+right answers, but that's only tested.
 - Each record is a stretch that really happened, with no tick skipped or estimated, and the right
   total and ticks. No complete stretch of that length has a greater total, or an equal one that began
   earlier. A duration has no record only if it has had no complete stretch.
-- Each backlog, its peak and its peak's tick are right, by the rule above.
+- Each backlog, its peak and the tick when that was first reached are right, with nothing arriving or
+  being served in a skipped tick.
 - The recommended rate is the smallest listed one whose backlog was never over the buffer, and there's
-  none only if no rate fits. It's also the smallest at which no span of amounts added up to more than
-  the buffer plus the service of those amounts' ticks.
+  none only if no rate fits. So no burst that you added outran that rate by more than the buffer, and
+  some burst did outrun each smaller listed rate by more.
 - The backlogs and recommendations are the same as if each estimate had been an ordinary amount.
 - The first tick, the last tick and the numbers of missing ticks and of estimates are right.
 - Every save opens, with its lists in their order. One that's cut short, has bytes put on its end or
@@ -135,8 +137,8 @@ against all the amounts and estimates that were ever added.
 - History never has more entries than the longest duration has ticks. That counts entries, and
   not bytes.
 - `new`, `add`, `add_estimate` and `best` fail just when the table says, and an amount or an estimate
-  that's refused changes nothing. A failure holds a duration, rate or tick that was at fault, and a
-  tick's also holds `last_tick`.
+  that's refused changes nothing. A failure names a duration, rate or tick that was at fault. For a
+  tick, it also gives `last_tick`.
 - A join fails just for the reasons above, with the first that applies, and then changes nothing.
 - A Timeline gives the tick that a moment falls in, and the moment when a tick starts.
 - No call overflows, panics or loops forever, short of running out of memory, even on a forged save
@@ -154,7 +156,8 @@ panics in your code, so test a length that comes from outside first. The tests s
 - That an `add` does no more work for a long duration or a long gap than for a short one, and that
   its work grows no faster than the number of durations and rates. That an estimate does no more
   work for dropping a long history than a short one.
-- Which of its three reasons a failed restore gives, and that the saves kept from each format open.
+- That a save from an earlier release opens with the right answers, and with no estimates.
+- Which of its three reasons a failed restore gives.
 - The size of a save, the memory that restoring and joining take, and that their work and saving's
   depend only on the lists and the history.
 - That the example above runs in a new project, and prints what its comments say.
