@@ -45,3 +45,49 @@ README.md or NOTES.md names each of these, and the package does what they say. E
 copy, I made `restore` refuse any contents that it wouldn't write the same way. The package still
 proved, though it refused the earlier release's saves, and only the two tests of those saves failed.
 So that they open, with the right answers, is only tested. The rest of the list matches its claims.
+
+## 2027-01-07, at 11bc2a9 (a second look, where the first didn't go)
+**No bug found.**
+
+### What was tried
+- Other builds. A million calls, on trackers that were copied, joined, restored and then sent different
+  ways, with numbers on either side of 2^7, 2^32, 2^53 and other powers of two. The optimized,
+  development and JavaScript builds all matched a separate model, and wrote the same bytes. All 14,841
+  of those saves were within README's size, and opened in JavaScript with the right answers.
+- Saves of 2.2 GB and 4.3 GB, whose sizes don't fit in 31 and 32 bits. Both opened and carried on rightly.
+- Shipping. `stet release` passes on the package. A program was released with the package from before
+  estimates (c4cfde5), and then upgraded and released again. It carried on from its own file, which
+  held a save and a Timeline. A Timeline that's stored as bytes with a length of 0 or less is refused.
+- Eight tasks that raced to add the same 2,000 ticks to one shared tracker, saving as they went. Each
+  tick was taken once, and every save opened.
+- Changing a tracker from outside, through its public fields, `..`, `take` or an inner module. None of
+  those compiles, and editing what `records()` returned leaves the tracker alone.
+- Time. A million trackers were made, shuffled, sorted and joined in 1.1 s. Ten million ticks took 0.4 s
+  to 0.7 s, whether they were tied, rising, swinging, random, all estimates or all apart. Refused adds and
+  joins were cheap with a long history. Calling `best` for each of 86,400 durations took 2 s, since each
+  call searches the list, so use `records()` for that.
+- The 1% to 9% that the first review saw. A million adds now take the same number of instructions as
+  before estimates, to within one, for each of four pairs of lists. So `add` does no more work.
+
+### For the owner to decide
+These are in addition to the seven above. README.md or NOTES.md names the rule behind each, and the
+package does what they say.
+
+8. **Should a join be refused once its gap has been filled with estimates?** Take the ticket's case 1
+   (duration 1, rates 5, 8 and 10), and suppose that the collector crashed and began a new tracker. The
+   earlier has 0:10 and 1:10, and the later has 4:10. Add 2~9 and 3~9 to the earlier, and the join is
+   refused as `:no_gap`, though no stretch can cross an estimate. Join first, and the estimates are
+   refused as out of order. With only 2~9 it joins, but a buffer of 7 gets rate 8, where the ticket's
+   answer is 10. So the ticks lost between two trackers can never all be estimated, and estimates that
+   fill the gap can't be taken back. The ticket's case 5 asks for this refusal, but I'd allow the join.
+9. **Should trackers that meet exactly be joined?** One for ticks 0 to 1439 and one for 1440 to 2879 are
+   refused as `:no_gap`, even with no durations, when there's no stretch to lose. Someone who keeps a
+   tracker for each whole day can't combine them without the original amounts.
+10. **Should a late reading replace its estimate?** With rates 5, 8 and 10, add 0:5 and 1~5. The true
+    1:50 then arrives, and is refused. A buffer of 0 still gets rate 5, though no listed rate would do.
+11. **Should an empty tracker recommend a rate?** With rates 0 and 100 and nothing added, a buffer of 0
+    gets rate 0, and no ticks are missing. So README's check, missing less estimated, doesn't show a
+    collector that never ran, or one that stopped early. Only `first_tick` and `last_tick` do.
+12. **Should a save say how its ticks are numbered?** Two Timelines start at midnight on January 1, one
+    in minutes and one in seconds. Their trackers have 1 at 01:00 and 9 at 02:00. They join without
+    complaint, and the first Timeline then dates the record January 6, with 7,139 ticks missing.
