@@ -1,7 +1,5 @@
 import sustained { Backlog, OutOfOrder, Stretch, Tracker }
-import ./streams { Steps, answers_of, readings_of, tracker_of }
-
-fn counts(tracker: Tracker) -> (i128, i128) { (tracker.missing_ticks(), tracker.estimated_ticks()) }
+import ./streams { Steps, answers_of, counts, readings_of, tracker_of }
 
 expect counts(Tracker.new([2], [3])) == (0, 0)
 
@@ -79,15 +77,6 @@ test "a join carries a backlog through estimates, and counts them, even after a 
   expect tracker.backlogs == [Backlog { rate: 5, current: 14, peak: 14, peak_tick: 12 }]
   expect tracker.best(2) == Stretch { first_tick: 0, last_tick: 1, total: 18 }
   expect counts(tracker) == (10, 2)
-}
-
-test "a join is checked against a first or last tick that's an estimate" {
-  var tracker = tracker_of([2], [5], [(0, 9), (1, 9)]), next = Tracker.new([2], [5])
-  tracker.add_estimate(2, 7)
-  next.add_estimate(3, 1)
-  expect tracker.join(each(next, tracker_of([2], [5], [(3, 1)]))) fails :no_gap
-  expect tracker.join(tracker_of([2], [5], [(2, 1)])) fails :not_later
-  expect counts(tracker) == (1, 1)
 }
 
 // The other tests compare trackers that have no estimates with plain searches.

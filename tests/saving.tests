@@ -1,6 +1,6 @@
 import codec
 import sustained { Backlog, OutOfOrder, Stretch, Tracker }
-import ./streams { answers_of, tracker_of }
+import ./streams { answers_of, counts, tracker_of }
 
 fn restarted(tracker: Tracker) -> Tracker { Tracker.restore(tracker.save()) }
 
@@ -161,4 +161,44 @@ test "a save in the second format opens, and carries on" {
   opened.add(9, 1)
   expect opened.best(3) == Stretch { first_tick: 7, last_tick: 9, total: 299 }
   expect opened.missing_ticks() == 11 and opened.estimated_ticks() == 2
+}
+
+test "an old save that ends with a measured amount takes no join on the very next tick" {
+  (hex, later) = each(
+    (before_estimates.join(""), tracker_of([2], [3], [(5, 1)])),
+    (format_2.join(""), tracker_of([3, 1], [5, 0], [(9, 1)])),
+  )
+
+  var opened = Tracker.restore(codec.from_hex(hex) else panic("it's hex"))
+  expect opened.join(later) fails :no_gap
+}
+
+// This is in the second format, of duration 2, rate 3, 6 at tick 0 and an estimate of 6 at tick 1.
+const ends_with_estimate: List<Text> = [
+  "5355535441494e4400000002000000000000005487ed44805f997ddf8fb692bea0d5a14001822d9645e40c0201",
+  "a1023814add2e002a102eaa2a9c882f26bff6e0106844c2a0d2ce432bf6201060306007b934f71",
+]
+
+test "a save's bytes are as they were, so the release before can read them" {
+  var tracker = tracker_of([2], [3], [(0, 6)])
+  tracker.add_estimate(1, 6)
+  expect codec.hex(tracker.save()) == ends_with_estimate.join("")
+}
+
+test "an old save that ends with an estimate joins on the very next tick, in either grouping" {
+  var a = Tracker.restore(codec.from_hex(ends_with_estimate.join("")) else panic("it's hex"))
+  var b = tracker_of([2], [3], [(2, 6), (3, 6)])
+  b.add_estimate(4, 0)
+  c = tracker_of([2], [3], [(5, 7), (6, 5)])
+  if each(true, false) {
+    a.join(b)
+    a.join(c)
+  } else {
+    b.join(c)
+    a.join(b)
+  }
+
+  expect a.best(2) == Stretch { first_tick: 2, last_tick: 3, total: 12 }
+  expect a.backlogs == [Backlog { rate: 3, current: 15, peak: 15, peak_tick: 6 }]
+  expect counts(a) == (2, 2)
 }

@@ -38,6 +38,10 @@ pub fn answers_of(tracker: Tracker) -> Answers {
   }
 }
 
+pub fn counts(tracker: Tracker) -> (i128, i128) {
+  (tracker.missing_ticks(), tracker.estimated_ticks())
+}
+
 // Small amounts make ties common, and the others try the whole range.
 pub type Small = Int where -2 <= it <= 6
 pub type Step = burst(Small, Small, Small) | small(Small) | large(Int) | skip
