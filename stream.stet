@@ -25,6 +25,10 @@ pub spec fn is_complete(readings: [Reading], from: Int, duration: Int) -> Bool {
     and every at in from..from + duration { not readings[at].is_estimate }
 }
 
+pub spec fn ends_measured(readings: [Reading]) -> Bool {
+  readings.last() is some(last) and not last.is_estimate
+}
+
 // Whether at least one tick is skipped between two streams, if both have any.
 pub spec fn is_apart(earlier: [Reading], later: [Reading]) -> Bool {
   earlier.size == 0 or later.size == 0 or earlier[earlier.size - 1].tick + 1 < later[0].tick

@@ -13,7 +13,7 @@ import ./contents { Contents, Queue }
 import ./envelope
 import ./records { RecordBook, is_best }
 import ./stream {
-  Reading, Stream, as_ordinary, estimates_in, is_apart, is_in_order, skipped_ticks,
+  Reading, Stream, as_ordinary, ends_measured, estimates_in, is_apart, is_in_order, skipped_ticks,
   unmeasured_ticks,
 }
 import ./timeline
@@ -200,10 +200,19 @@ pub fn Tracker.join(edit self, later: Tracker) fails JoinError {
   spec lists_match =
     before.book.durations() == later.book.durations() and before.rates() == later.rates()
   spec ticks = (before.last_tick, later.first_tick)
+  spec may_be_crossed = ticks is (some(last), some(next))
+    and next == last + 1
+    and before.book.durations().any(duration => duration > 1)
 
   claim (fails :lists_differ) == not lists_match
   claim (fails :not_later) == (lists_match and ticks is (some(last), some(next)) and next <= last)
-  claim (fails :no_gap) == (lists_match and ticks is (some(last), some(next)) and next == last + 1)
+  claim if fails :no_gap { lists_match and may_be_crossed }
+  claim every first: Stream {
+    if before.summarizes(first.readings) {
+      (fails :no_gap) == (lists_match and may_be_crossed and ends_measured(first.readings))
+    }
+  }
+
   claim if fails { identical(self, before) }
   claim every first: Stream {
     every second: Stream {

@@ -3,6 +3,7 @@ import sustained { Tracker }
 import ./streams { Small, answers_of }
 
 type Short = Int where 1 <= it <= 5
+type Few = Int where 0 <= it <= 2
 type Slow = Int where 0 <= it <= 5
 
 // The trackers are kept in a stack, so joins are grouped in every way.
@@ -15,6 +16,7 @@ type Step =
   | skip
   | restart
   | begin_another
+  | begin_on_next_tick
   | join
 
 type Steps = List<Step> where it.size <= 40
@@ -26,20 +28,34 @@ fn give(edit tracker: Tracker, tick: Int, amount: Int, is_estimate: Bool) {
   if is_estimate { tracker.add_estimate(tick, amount) } else { tracker.add(tick, amount) }
 }
 
-fn join_last_two(edit pieces: List<Piece>) {
-  later = pieces.pop() else panic("there are two pieces")
-  edit piece = pieces[pieces.size - 1]
-  piece.tracker.join(later.tracker)
-  expect answers_of(piece.tracker) == answers_of(piece.whole)
+// Whether a stretch of a listed duration could hold both the earlier's last tick and the next.
+fn could_cross(earlier: Tracker, later: Tracker, measured: Set<Int>) -> Bool {
+  last = earlier.last_tick else return false
+  later.first_tick == last + 1
+    and measured.has(last)
+    and earlier.records().any(record => record.duration > 1)
 }
 
-test "however a stream is split, the answers are one tracker's" (
-  durations: [Short; 2],
-  rates: [Slow; 3],
-  steps: Steps,
-) {
-  empty = Tracker.new(durations.map(duration => Int(duration)), rates.map(rate => Int(rate)))
+fn join_last_two(edit pieces: List<Piece>, measured: Set<Int>) {
+  later = pieces.pop() else panic("there are two pieces")
+  edit piece = pieces[pieces.size - 1]
+  if could_cross(piece.tracker, later.tracker, measured) {
+    before = piece.tracker.save()
+    expect piece.tracker.join(later.tracker) fails :no_gap
+    expect piece.tracker.save() == before
+
+    // The stream goes on as if it hadn't been split here.
+    piece.tracker = piece.whole
+  } else {
+    piece.tracker.join(later.tracker)
+    expect answers_of(piece.tracker) == answers_of(piece.whole)
+  }
+}
+
+fn split_and_join(durations: [Int], rates: [Slow], steps: [Step]) {
+  empty = Tracker.new(durations, rates.map(rate => Int(rate)))
   var pieces: List<Piece> = [Piece { tracker: empty, whole: empty }], tick = -20
+  var measured = Set<Int>()
   for step in steps {
     var amounts = List<Int>()
     match step {
@@ -54,7 +70,8 @@ test "however a stream is split, the answers are one tracker's" (
         pieces.push(Piece { tracker: empty, whole: empty })
         tick += 1
       }
-      :join => if pieces.size > 1 { join_last_two(edit pieces) }
+      :begin_on_next_tick => pieces.push(Piece { tracker: empty, whole: empty })
+      :join => if pieces.size > 1 { join_last_two(edit pieces, measured) }
     }
 
     is_estimate = step is :small_estimate(_) | :large_estimate(_)
@@ -63,9 +80,26 @@ test "however a stream is split, the answers are one tracker's" (
       edit newest = pieces[pieces.size - 1]
       give(edit newest.tracker, tick, amount, is_estimate)
       expect answers_of(newest.tracker) == answers_of(newest.whole)
+      if not is_estimate { measured.add(tick) }
       tick += 1
     }
   }
 
-  while pieces.size > 1 { join_last_two(edit pieces) }
+  while pieces.size > 1 { join_last_two(edit pieces, measured) }
+}
+
+test "however a stream is split, the answers are one tracker's" (
+  durations: [Short; 2],
+  rates: [Slow; 3],
+  steps: Steps,
+) {
+  split_and_join(durations.map(duration => Int(duration)), rates, steps)
+}
+
+test "with no duration over one tick, a stream can be split anywhere" (
+  listed: Few,
+  rates: [Slow; 3],
+  steps: Steps,
+) {
+  split_and_join(List.filled(listed, 1), rates, steps)
 }
