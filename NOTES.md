@@ -17,8 +17,8 @@
    than my longest duration needs.
 6. An amount, an estimate or a join that's refused changes nothing.
 7. Totals, backlogs and the counts of missing ticks and of estimates are exact, however large they are.
-8. However my stream was split by saves, restores and joins, every answer is that of one tracker that
-   was fed all of it.
+8. However my stream was split by saves, restores and joins, every answer, then and later, is that
+   of one tracker that was fed all of it.
 9. A save that I make today opens in every later release.
 10. A save that's cut short, lengthened or has any one byte changed is never restored.
 11. No bytes, even forged ones, make restoring or a later call crash or hang, or make restoring take
@@ -29,6 +29,8 @@
     amount.
 14. The missing count is always the number of ticks, from my first to my last with both included, that
     have no measured amount.
+15. A join onto the very next tick is refused for that reason just when the earlier's last tick was
+    measured and some listed duration is longer than one tick.
 
 ## Other rules
 - A duration or a rate that's listed twice is reported twice. Either list may be empty, and the rates
@@ -45,7 +47,5 @@
 - A backlog that has never been above zero has no `peak_tick`.
 - `start_of` returns none for a tick that begins more than about 18,000 years from 1970.
 - If several of `new`'s values are bad, it reports the first bad duration, or else the first bad rate.
-- A join onto the very next tick is refused even if no listed duration could span the seam, as when
-  there's an estimate on either side of it.
 - A save with one byte changed is reported as damaged, even if that byte says what it is or which
   format it's in. So is one that's cut short, unless nothing is left, which isn't a save.

@@ -74,6 +74,8 @@ a rate. `add_estimate` lets you put in a guess, which can be any Int, without pa
 - Its tick has to be after `last_tick`, and then becomes `last_tick`. So a real amount can't replace it
   later, and a join is checked against it as it would be against any other.
 - Estimates and both counts carry through saves, restores and joins.
+- If an outage falls between two trackers, **its estimates go at the end of the earlier tracker, before
+  the join.** They can't be added once the two are joined.
 
 ## Joining
 A backlog that the earlier tracker left carries into the later one, so it can raise a peak or move its
@@ -84,8 +86,14 @@ the lists match.
 A join that's refused changes nothing, and gives the first of these reasons that applies.
 1. `:lists_differ`: the durations or the rates aren't the same, in the same order.
 2. `:not_later`: the later's first tick isn't after the earlier's last.
-3. `:no_gap`: it's the very next tick, so the stretches across the seam can't be known. For an
-   unbroken stream, restore and go on adding.
+3. `:no_gap`: it's the very next tick, the earlier's last tick was measured, and some listed duration
+   is longer than one tick. The stretches across that seam can't be known. For an unbroken stream,
+   restore and go on adding.
+
+So a join onto the very next tick goes ahead if the earlier's last tick is an estimate, or if no listed
+duration is longer than one tick, as when none is listed. **Otherwise it's refused, even if the later
+begins with an estimate, or the two have too few ticks to fill a listed duration.** The rule is the same
+for trackers that were restored or joined, whichever release saved them.
 
 ## Saves
 Later releases will open today's saves. A save from before there were estimates opens with none. The
@@ -98,9 +106,9 @@ save if someone you don't trust could change it. Restoring checks that the lists
 would take, that the history is no longer than they need, and that the counts of amounts and estimates,
 their total and the backlogs are within what the first and last ticks allow. That's enough to keep
 every call safe. Everything else is taken on trust: the lists, each record's total and ticks, the
-amounts in the history, the first and last ticks, how many are missing or estimated, and each backlog,
-its peak, that peak's tick and its effect on a join. So a forged save can give any answers, even
-impossible ones, and passes them on to a tracker that it's joined with.
+amounts in the history, the first and last ticks, how many are missing or estimated, whether the last
+was measured, and each backlog, its peak, that peak's tick and its effect on a join. So a forged save
+can give any answers, even impossible ones, and passes them on to a tracker that it's joined with.
 
 ## Cost
 An `add` takes time in proportion to the number of durations and rates, however long the durations or
@@ -156,7 +164,8 @@ panics in your code, so test a length that comes from outside first. The tests s
 - That an `add` does no more work for a long duration or a long gap than for a short one, and that
   its work grows no faster than the number of durations and rates. That an estimate does no more
   work for dropping a long history than a short one.
-- That a save from an earlier release opens with the right answers, and with no estimates.
+- That a save from an earlier release opens with the right answers, and joins by the same rule. That
+  one from before there were estimates opens with none.
 - Which of its three reasons a failed restore gives.
 - The size of a save, the memory that restoring and joining take, and that their work and saving's
   depend only on the lists and the history.

@@ -182,16 +182,17 @@ pub proof fn window_is_kept(history: History, readings: [Reading], duration: Int
 }
 
 pub proof fn end_survives_join(history: History, earlier: [Reading], later: [Reading]) {
-  require history.is_end_of(later) and later.size > 0 and is_apart(earlier, later)
+  require history.is_end_of(later) and later.size > 0
+  require is_apart(earlier, later, history.capacity())
   claim history.is_end_of(earlier + later)
 
-  run_stops_at_gap(earlier, later)
+  run_stops_at_seam(earlier, later, history.capacity())
 }
 
-proof fn run_stops_at_gap(earlier: [Reading], later: [Reading]) {
-  require later.size > 0 and is_apart(earlier, later)
-  claim run_length(earlier + later) == run_length(later)
+proof fn run_stops_at_seam(earlier: [Reading], later: [Reading], longest: Int) {
+  require later.size > 0 and is_apart(earlier, later, longest)
+  claim min(run_length(earlier + later), longest) == min(run_length(later), longest)
   decreases later.size
 
-  if later.size > 1 { run_stops_at_gap(earlier, later[..later.size - 1]) }
+  if later.size > 1 { run_stops_at_seam(earlier, later[..later.size - 1], longest) }
 }

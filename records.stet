@@ -57,8 +57,14 @@ pub fn RecordBook.add(edit self, reading: Reading) {
   }
 }
 
-// Takes in a book with the same durations, whose stream began after a gap. So no window spans the
-// two, and only the later one's history can be part of another.
+// Whether a stretch that includes the last tick could go on to the next. An estimate empties the
+// history, so this needs nothing that a save doesn't hold.
+pub fn RecordBook.has_open_stretch(self) -> Bool {
+  @history.size() > 0 and @records.any(record => record.duration > 1)
+}
+
+// Takes in a book with the same durations, whose stream began after a gap or with no stretch open.
+// So no window spans the two, and only the later one's history can be part of another.
 pub fn RecordBook.join(edit self, later: RecordBook) {
   require later.records.size == @records.size
   require @has_durations_of(later)
@@ -203,7 +209,8 @@ pub proof fn book_survives_join(
   second: [Reading],
 ) {
   require earlier.summarizes(first) and later.summarizes(second)
-  require is_in_order(first + second) and is_apart(first, second) and second.size > 0
+  require is_in_order(first + second) and second.size > 0
+  require is_apart(first, second, later.history.capacity())
   require is_joined_book(earlier, later, joined)
   claim joined.summarizes(first + second)
 
@@ -215,12 +222,12 @@ pub proof fn book_survives_join(
   }
 }
 
-// No window spans a gap, so each one lies in just one of the two streams.
+// No window spans the seam, so each one lies in just one of the two streams.
 proof fn window_is_on_one_side(first: [Reading], second: [Reading], from: Int, duration: Int) {
   spec both = first + second
   spec later_from = from - first.size
 
-  require is_apart(first, second)
+  require is_apart(first, second, duration)
 
   claim is_complete(both, from, duration)
     == (is_complete(first, from, duration) or is_complete(second, later_from, duration))
@@ -237,7 +244,7 @@ proof fn best_of_two(a: Stretch?, b: Stretch?, duration: Int, first: [Reading], 
   spec both = first + second
 
   require is_best(a, duration, first) and is_best(b, duration, second)
-  require is_in_order(both) and is_apart(first, second)
+  require is_in_order(both) and is_apart(first, second, duration)
 
   claim is_best(better_of(a, b), duration, both)
 

@@ -29,9 +29,12 @@ pub spec fn ends_measured(readings: [Reading]) -> Bool {
   readings.last() is some(last) and not last.is_estimate
 }
 
-// Whether at least one tick is skipped between two streams, if both have any.
-pub spec fn is_apart(earlier: [Reading], later: [Reading]) -> Bool {
-  earlier.size == 0 or later.size == 0 or earlier[earlier.size - 1].tick + 1 < later[0].tick
+// Whether the seam between two streams keeps every window of up to `longest` ticks on one side.
+pub spec fn is_apart(earlier: [Reading], later: [Reading], longest: Int) -> Bool {
+  longest <= 1
+    or not ends_measured(earlier)
+    or later.size == 0
+    or earlier[earlier.size - 1].tick + 1 < later[0].tick
 }
 
 // How many ticks are skipped between one reading and the next, in all.

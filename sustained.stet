@@ -50,7 +50,7 @@ UnlistedDuration is Shown {
 }
 
 // `not_later` is for a first tick that isn't after the earlier tracker's last, and `no_gap` for one
-// that's the very next.
+// that's the very next, if that last was measured and some duration is longer than one tick.
 pub type JoinError = lists_differ | not_later | no_gap
 
 JoinError is Shown {
@@ -193,8 +193,9 @@ inline fn Tracker.take_in(edit self, reading: Reading) fails OutOfOrder {
   }
 }
 
-// Takes in a later tracker, as if its amounts had been added to this one. At least one tick has to
-// be missing between the two. A call that fails changes nothing.
+// Takes in a later tracker, as if its amounts had been added to this one. It can only begin on the
+// very next tick if this one ends with an estimate, or no duration is longer than one tick. A call
+// that fails changes nothing.
 pub fn Tracker.join(edit self, later: Tracker) fails JoinError {
   spec before = old self
   spec lists_match =
@@ -229,7 +230,7 @@ pub fn Tracker.join(edit self, later: Tracker) fails JoinError {
   next = later.first_tick else return
   if @last_tick is some(last) {
     if next <= last { fail :not_later }
-    if next == last + 1 { fail :no_gap }
+    if next == last + 1 and @book.has_open_stretch() { fail :no_gap }
   }
 
   @book.join(later.book)
@@ -552,7 +553,8 @@ proof fn tracker_survives_join(
   spec readings = first + second
 
   require earlier.summarizes(first) and later.summarizes(second)
-  require second.size > 0 and is_apart(first, second)
+  require second.size > 0 and is_in_order(readings)
+  require is_apart(first, second, earlier.book.history.capacity())
   require joined.first_tick == (earlier.first_tick else later.first_tick)
     and joined.last_tick == later.last_tick
   require joined.tally.summarizes(readings)
