@@ -86,6 +86,26 @@ test "a forgery with every number at a limit overflows no later call" {
   }
 }
 
+test "a join onto the very next tick can fill every tick that there is" {
+  count = (i128(1) << 64) - 1
+  most = count * Int.max_value()
+  backlog = Backlog { rate: 0, current: most, peak: most }
+  saved = Contents {
+    records: [],
+    queues: [Queue { backlog, surge: Surge { height: most } }],
+    first_tick: Int.min_value(),
+    last_tick: Int.max_value() - 1,
+    tally: Tally { count, total: most },
+    amounts: [],
+  }
+
+  var tracker = Tracker.restore(forged(saved)), last = Tracker.new([], [0])
+  last.add(Int.max_value(), Int.max_value())
+  tracker.join(last)
+  expect tracker.backlogs[0].peak == most + Int.max_value() and tracker.missing_ticks() == 0
+  use_all(tracker)
+}
+
 test "contents with any bytes changed are refused, or are safe to use" (changes: [(u8, u8); 2]) {
   var changed = bytes.encode(genuine())
   for (at, byte) in changes { changed[Int(at) % changed.size] = byte }

@@ -1,6 +1,6 @@
 // Feeds a tracker three million ticks, with efforts planted in them whose totals are known. It's
 // also fed them in two pieces, which are saved, restored and joined, and with half of them as
-// estimates.
+// estimates. And it's fed them in pieces that meet, with no tick skipped between them.
 import sustained { Stretch, Tracker }
 
 const ticks = 3_000_000
@@ -60,6 +60,34 @@ fn check_estimates() {
   }
 }
 
+fn check_seams() {
+  // The later piece's history is full, and follows an estimate.
+  var estimated = tracker_of(0, missing_tick)
+  estimated.add_estimate(missing_tick, 50)
+  var fed = copy estimated
+  for tick in missing_tick + 1..ticks { fed.add(tick, amount_at(tick)) }
+
+  var joined = Tracker.restore(estimated.save())
+  joined.join(tracker_of(missing_tick, ticks))
+  if not has_same_answers(joined, fed) { panic("a join after an estimate is wrong") }
+
+  // Every tick is a tracker of its own.
+  empty = Tracker.new([1], [50, 1, 40])
+  var pieces = copy empty, whole = copy empty
+  for tick in 0..ticks {
+    var piece = copy empty
+    piece.add(tick, amount_at(tick))
+    pieces.join(piece)
+    whole.add(tick, amount_at(tick))
+  }
+
+  if not has_same_answers(pieces, whole) { panic("a join of single ticks is wrong") }
+}
+
+fn has_same_answers(a: Tracker, b: Tracker) -> Bool {
+  a.records() == b.records() and a.backlogs == b.backlogs and a.missing_ticks() == b.missing_ticks()
+}
+
 fn main() {
   check(tracker_of(0, ticks))
 
@@ -70,6 +98,7 @@ fn main() {
   for tick in saved_at..ticks { joined.add(tick, amount_at(tick)) }
   check(joined)
   check_estimates()
+  check_seams()
 
   var steady = Tracker.new([60], [5])
   for tick in 0..1_000_000 { steady.add(tick, 7) }
