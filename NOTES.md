@@ -1,10 +1,7 @@
 # Notes
 
 ## Open questions about the spec
-- Should an estimate ever count toward a record? The ticket that added estimates says that one is
-  "taken in like any other amount", but also that its tick is missing, and SPEC.md says that a window
-  with a missing tick never sets a record. None of its cases tells the two apart. Rules 1 and 3 are
-  kept, so a stretch with an estimate in it sets no record.
+None.
 
 ## Rules that must always hold
 1. My record for a duration is a stretch that really happened, and no complete stretch of that
