@@ -174,17 +174,7 @@ pub proof fn backlog_is_the_same(a: Backlog, b: Backlog, of_a: [Reading], of_b: 
   // The queues match at every point, so their peaks do too, and are first reached together.
   prove every count in 0..=of_a.size {
     waiting(of_a[..count], a.rate) == waiting(of_b[..count], a.rate)
-  } by {
-    waiting_is_the_same(of_a[..count], of_b[..count], a.rate)
   }
-}
-
-proof fn waiting_is_the_same(a: [Reading], b: [Reading], rate: Int) {
-  require has_same_amounts(a, b)
-  claim waiting(a, rate) == waiting(b, rate)
-  decreases a.size
-
-  if a.size > 0 { waiting_is_the_same(a[..a.size - 1], b[..b.size - 1], rate) }
 }
 
 // Says what fitting means without a queue: no span brings more than is served in it, plus the
