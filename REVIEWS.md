@@ -1,4 +1,6 @@
 # Reviews
+The owner has since settled three of the points below. A stretch with an estimate in it never sets a
+record (3), and a join onto the very next tick follows README.md's rule under Joining (8 and 9).
 
 ## 2027-01-07, at 33d38ed (after estimates)
 **No bug found.**
