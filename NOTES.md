@@ -4,30 +4,27 @@
 None.
 
 ## Rules that must always hold
-1. My record for a duration is a stretch that really happened, and no complete stretch of that
-   length has a greater total.
-2. If I only equal a record, the earlier stretch keeps it.
-3. A stretch with a missing tick in it never sets a record, even if I gave that tick an estimate.
-4. I'm never recommended a rate whose backlog went over my buffer, and I'm always given the smallest
+1. My record for a duration is the earliest of the complete stretches of that length with the greatest
+   total. A complete stretch really happened, and has no missing tick, even one that I gave an estimate.
+2. I'm never recommended a rate whose backlog went over my buffer, and I'm always given the smallest
    listed rate whose backlog didn't.
-5. However long the stream runs, and however it's restored or joined, history takes no more memory
-   than my longest duration needs.
-6. An amount, an estimate or a join that's refused changes nothing.
-7. Totals, backlogs and the counts of missing ticks and of estimates are exact, however large they are.
-8. However my stream was split by saves, restores and joins, every answer, then and later, is that
+3. My backlogs and recommendations are just what they'd be if each estimate had been an ordinary
+   amount.
+4. The missing count is the number of ticks, from my first to my last with both included, that have no
+   measured amount. It's exact however large it is, as are totals, backlogs and the count of estimates.
+5. An amount, an estimate or a join that's refused changes nothing.
+6. However my stream was split by saves, restores and joins, every answer, then and later, is that
    of one tracker that was fed all of it.
-9. A save that I make today opens in every later release.
-10. A save that's cut short, lengthened or has any one byte changed is never restored.
+7. A join onto the very next tick is refused for that reason just when the earlier's last tick was
+   measured and some listed duration is longer than one tick.
+8. However long the stream runs, and however it's restored or joined, history takes no more memory
+   than my longest duration needs.
+9. A save takes at most 16 bytes for each tick of history now held, plus a small fixed amount overall
+   and for each duration and rate.
+10. A save opens in the release that made it and in every later one. But if it's cut short, lengthened
+    or has any one byte changed, it's never restored.
 11. No bytes, even forged ones, make restoring or a later call crash or hang, or make restoring take
     memory out of proportion to them.
-12. A save takes at most 16 bytes for each tick of history now held, plus a small fixed amount overall
-    and for each duration and rate.
-13. My backlogs and recommendations are just what they'd be if each estimate had been an ordinary
-    amount.
-14. The missing count is always the number of ticks, from my first to my last with both included, that
-    have no measured amount.
-15. A join onto the very next tick is refused for that reason just when the earlier's last tick was
-    measured and some listed duration is longer than one tick.
 
 ## Other rules
 - A duration or a rate that's listed twice is reported twice. Either list may be empty, and the rates
