@@ -20,6 +20,13 @@ test "a tick beyond the calendar has no date" {
   expect minutes.start_of(each(1 << 34, Int.max_value(), Int.min_value())) is none
 }
 
+test "the farthest ticks with a date begin 2^59 microseconds from 1970" {
+  timeline = Timeline { start: Moment.epoch(), tick_length: 1us }
+  sign = each(1, -1)
+  expect timeline.start_of(sign * 576460752303423488)?.micros() == sign * 576460752303423488
+  expect timeline.start_of(sign * 576460752303423489) is none
+}
+
 test "a tick can be as short or as long as a Duration can" {
   start = Moment.from_seconds(1000)
   shortest = Timeline { start, tick_length: 1us }

@@ -20,7 +20,7 @@ cat > src/main.stet <<'END'
 must not panic
 must terminate
 
-import metrics/sustained { Timeline, Tracker }
+import metrics/sustained { OutOfOrder, Timeline, Tracker }
 
 // Makes every public call, on values that the prover knows nothing about.
 fn use_all(edit tracker: Tracker, timeline: Timeline, moment: Moment, number: Int, buffer: i128) {
@@ -42,6 +42,21 @@ fn put_together(edit tracker: Tracker, unknown: [u8]) {
 
   tracker.join(later) catch e { _ = "{e}" }
   _ = tracker.save()
+}
+
+// These two rely on what the calls promise of a refusal.
+pub fn add(edit tracker: Tracker, tick: Int, amount: Int, is_estimate: Bool) {
+  claim fails == (old tracker.last_tick is some(last) and tick <= last)
+  claim if fails OutOfOrder(e) { e.tick == tick and e.last_tick == old tracker.last_tick }
+  claim if fails { identical(tracker, old tracker) }
+
+  if is_estimate { tracker.add_estimate(tick, amount) } else { tracker.add(tick, amount) }
+}
+
+pub fn join(edit tracker: Tracker, later: Tracker) {
+  claim if fails { identical(tracker, old tracker) }
+
+  tracker.join(later)
 }
 
 fn main() {

@@ -46,6 +46,16 @@ test "nothing replaces an estimate, or goes before it" {
   expect tracker.backlogs[0].current == 5 and counts(tracker) == (1, 1)
 }
 
+test "an estimate can't fill in a tick that was skipped, but can follow the last" {
+  var tracker = tracker_of([2], [3], [(0, 10), (3, 5)])
+  expect tracker.add_estimate(1, 4) fails OutOfOrder { tick: 1, last_tick: 3 }
+  tracker.add_estimate(4, -20)
+  tracker.add(5, 4)
+  expect tracker.backlogs == [Backlog { rate: 3, current: 1, peak: 9, peak_tick: 3 }]
+  expect tracker.best(2) is none
+  expect counts(tracker) == (3, 1)
+}
+
 test "a refused estimate doesn't break the run" {
   var tracker = tracker_of([2], [], [(0, 3)])
   expect tracker.add_estimate(0, 1) fails OutOfOrder { tick: 0, last_tick: 0 }

@@ -77,3 +77,39 @@ test "nothing joins after the last tick that there is" {
   expect tracker.join(tracker_of([1], [0], [(Int.min_value(), 1)])) fails :not_later
   expect tracker.join(tracker) fails :not_later
 }
+
+test "a duration or a rate that's listed twice is reported twice after a restore and a join" {
+  var tracker = Tracker.restore(tracker_of([2, 2], [4, 0, 4], [(0, 7), (1, 2)]).save())
+  tracker.join(tracker_of([2, 2], [4, 0, 4], [(5, 6), (6, 4)]))
+  best = Stretch { first_tick: 5, last_tick: 6, total: 10 }
+  expect tracker.records().map(record => record.best) == [best, best]
+
+  served = Backlog { rate: 4, current: 3, peak: 3, peak_tick: 0 }
+  unserved = Backlog { rate: 0, current: 19, peak: 19, peak_tick: 6 }
+  expect tracker.backlogs == [served, unserved, served]
+  expect tracker.missing_ticks() == 3
+}
+
+test "after a join, adding to either tracker leaves the other alone" {
+  var a = tracker_of([2], [5], [(0, 9)]), b = tracker_of([2], [5], [(4, 6)])
+  a.join(b)
+  b.add(5, 20)
+  a.add(5, 1)
+  expect a.best(2) == Stretch { first_tick: 4, last_tick: 5, total: 7 }
+  expect a.backlogs == [Backlog { rate: 5, current: 1, peak: 5, peak_tick: 4 }]
+  expect b.best(2) == Stretch { first_tick: 4, last_tick: 5, total: 26 }
+  expect b.backlogs == [Backlog { rate: 5, current: 16, peak: 16, peak_tick: 5 }]
+}
+
+test "two empty trackers join into one that's still empty, even after a restore" {
+  var joined = Tracker.new([1], [100, 0])
+  joined.join(Tracker.new([1], [100, 0]))
+  var tracker = Tracker.restore(joined.save())
+  expect tracker.first_tick is none and tracker.last_tick is none
+  expect tracker.missing_ticks() == 0 and tracker.recommend(0) == 0
+
+  low = Int.min_value()
+  tracker.add(low, 3)
+  expect tracker.best(1) == Stretch { first_tick: low, last_tick: low, total: 3 }
+  expect tracker.recommend(0) == 100
+}

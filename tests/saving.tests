@@ -25,6 +25,19 @@ test "after a restore, ticks still have to rise, and an old record wins a tie" {
   expect tracker.best(2) == Stretch { first_tick: 0, last_tick: 1, total: 10 }
 }
 
+test "a tick far in the future shuts out the true ones, until an earlier save is restored" {
+  var tracker = tracker_of([2], [5], [(1800000000, 8)])
+  save = tracker.save()
+  tracker.add(1800000001000, 1)
+  expect tracker.missing_ticks() == 1798200000999
+  expect tracker.add(1800000001, 9) fails OutOfOrder { tick: 1800000001, last_tick: 1800000001000 }
+
+  tracker = Tracker.restore(save)
+  tracker.add(1800000001, 9)
+  expect tracker.best(2) == Stretch { first_tick: 1800000000, last_tick: 1800000001, total: 17 }
+  expect tracker.backlogs[0].current == 7 and tracker.missing_ticks() == 0
+}
+
 test "the lists come back in their order, with or without any amounts" {
   tracker = each(
     Tracker.new([]),
@@ -142,6 +155,19 @@ test "a save in the first format has no estimates, and can be given some" {
   opened.add_estimate(6, 9)
   expect opened.backlogs == [Backlog { rate: 3, current: 10, peak: 10, peak_tick: 6 }]
   expect opened.missing_ticks() == 4 and opened.estimated_ticks() == 1
+}
+
+// This is `before_estimates` in format 2.
+const saved_again: List<Text> = [
+  "5355535441494e4400000002000000000000005e87ed44805f997ddf8fb692bea0d5a1410100822d9645e40d03",
+  "04a1023814add283df8f2d96d5a1010c0002a102eaa2a9c882f26bff6e0106844c2a0d2ce432bf620106030400",
+  "76afe615",
+]
+
+test "a save in format 1 is saved again just as a new tracker of its amounts is" {
+  opened = Tracker.restore(codec.from_hex(before_estimates.join("")) else panic("it's hex"))
+  expect opened.save() == tracker_of([2], [3], [(0, 6), (1, 6), (4, 1)]).save()
+  expect codec.hex(opened.save()) == saved_again.join("")
 }
 
 const format_2: List<Text> = [
