@@ -3,33 +3,13 @@
 must not panic
 
 import ./stream { Reading, has_same_amounts, total_of }
+import ./tally { Count, Tally }
 
 // `current` is what's waiting after the last tick's service, and `peak` is the most that ever was.
 // The peak is the burst allowance that the stream needs at this rate. `peak_tick` is when it was
 // first reached, or none if nothing has ever had to wait.
 pub data Backlog { rate: Int, current: i128 = 0, peak: i128 = 0, peak_tick: Int? = none }
   where rate >= 0
-
-// No two amounts share a tick.
-pub type Count = i128 where 0 <= it <= 1 << 64
-
-// How many amounts a stream has had, and what they add up to.
-pub data Tally { count: Count = 0, total: i128 = 0 }
-
-// Whether there could be this many amounts, with this total, from `first_tick` to `last_tick`.
-pub fn Tally.is_in_range(self, first_tick: Int?, last_tick: Int?) -> Bool {
-  claim result == @fits_between(first_tick, last_tick)
-
-  has_room = match (first_tick, last_tick) {
-    (none, none) => @count == 0
-    (some(first), some(last)) => 1 <= @count <= i128(last) - first + 1
-    else => false
-  }
-
-  has_room and @count * Int.min_value() <= @total <= @greatest_total()
-}
-
-fn Tally.greatest_total(self) -> i128 { @count * Int.max_value() }
 
 // The most by which a beginning of the stream has outrun a rate, and the tick when it first did. A
 // backlog that's carried in by a join is raised by this much, at that tick.
@@ -219,18 +199,6 @@ pub proof fn fitting_is_absorbing(readings: [Reading], rate: Int, buffer: Int) {
   } by {
     excess_is_waiting(readings, rate, from, to)
   }
-}
-
-pub spec fn Tally.fits_between(self, first_tick: Int?, last_tick: Int?) -> Bool {
-  @count * Int.min_value() <= @total <= @count * Int.max_value() and match (first_tick, last_tick) {
-    (none, none) => @count == 0
-    (some(first), some(last)) => 1 <= @count <= last - first + 1
-    else => false
-  }
-}
-
-pub spec fn Tally.summarizes(self, readings: [Reading]) -> Bool {
-  @count == readings.size and @total == total_of(readings)
 }
 
 // How far the amounts were ahead of the service at the peak, if the queue hasn't run dry since.

@@ -4,8 +4,9 @@
 must not panic
 
 import bytes { Bytes }
-import ./backlogs { Backlog, Count, Surge, Tally }
+import ./backlogs { Backlog, Surge }
 import ./records { Record }
+import ./tally { Count, Tally }
 
 pub data Queue { backlog: Backlog, surge: Surge }
 
@@ -26,7 +27,7 @@ pub Contents is Bytes
 // Whether every number is one that the ticks could have brought about. This is what keeps a forgery
 // from overflowing a later call. It doesn't show that the numbers agree with one another.
 pub fn Contents.is_in_range(self) -> Bool {
-  @tally.is_in_range(@first_tick, @last_tick)
+  @tally.could_span(@first_tick, @last_tick)
     and @estimates <= @tally.count
     and @amounts.size <= min(@tally.count, records.longest_duration(@records))
     and @queues.all(queue => backlogs.is_in_range(queue.backlog, queue.surge, @tally))

@@ -8,7 +8,7 @@ must not panic
 must terminate
 
 import bytes
-import ./backlogs { Count, Gauge, Lane, Surge, Tally, absorbs_every_burst, fits, is_backlog_of }
+import ./backlogs { Gauge, Lane, Surge, absorbs_every_burst, fits }
 import ./contents { Contents, Queue }
 import ./envelope
 import ./records { RecordBook, is_best }
@@ -16,6 +16,7 @@ import ./stream {
   Reading, Stream, as_ordinary, ends_measured, estimates_in, is_apart, is_in_order, skipped_ticks,
   unmeasured_ticks,
 }
+import ./tally { Count, Tally }
 import ./timeline
 
 pub type Stretch = records.Stretch
@@ -77,7 +78,7 @@ pub type Tracker {
   tally: Tally,
   estimates: Count,
 }
-  claim @tally.fits_between(@first_tick, @last_tick) and @estimates <= @tally.count
+  claim @tally.is_within_span(@first_tick, @last_tick) and @estimates <= @tally.count
   claim @book.history.goes_up_to(@last_tick) and @book.history.size() <= @tally.count
   claim @gauges.size == @backlogs.size
     and every at in 0..@backlogs.size { @gauges[at].is_in_range(@backlogs[at], @tally) }
