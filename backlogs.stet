@@ -15,76 +15,48 @@ pub data Backlog { rate: Int, current: i128 = 0, peak: i128 = 0, peak_tick: Int?
 // backlog that's carried in by a join is raised by this much, at that tick.
 pub data Surge { height: i128 = 0, tick: Int? = none }
 
-// Keeps a surge, without the cost of working it out at every tick. Every new surge is a new peak
-// too, and can be worked out from that peak until the queue next runs dry. `is_stale` says that
-// there's been a peak since `noted` was brought up to date.
-pub data Gauge { noted: Surge = Surge {}, is_stale: Bool = false }
-
-pub fn Gauge.surge(self, backlog: Backlog, tally: Tally) -> Surge {
-  // These are plain `require`s, here and below, so that an importer's proof can use them too.
-  require 0 <= backlog.current <= backlog.peak
-  require not @is_stale or tally.total <= i128.max_value() - (backlog.peak - backlog.current)
-  claim result.height == @height(backlog, tally) and result.tick == @tick(backlog, tally)
-
-  if not @is_stale { return @noted }
-  drained = backlog.peak - backlog.current
-  @noted.raised_to(unserved(tally.total + drained, tally.count, backlog.rate), backlog.peak_tick)
-}
+// All that's known of a stream at one rate.
+pub data Queue { backlog: Backlog, surge: Surge }
 
 // Whether these amounts could have built up a backlog and a surge of this size.
-pub fn is_in_range(backlog: Backlog, surge: Surge, tally: Tally) -> Bool {
-  claim result == Gauge { noted: surge }.is_in_range(backlog, tally)
+pub fn Queue.could_come_from(self, tally: Tally) -> Bool {
+  claim result == @is_within_tally(tally)
 
   most = tally.greatest_total()
-  if not (0 <= backlog.current <= backlog.peak <= most and 0 <= surge.height <= most) {
+  if not (0 <= @backlog.current <= @backlog.peak <= most and 0 <= @surge.height <= most) {
     return false
   }
 
   // A surge that's too low for its total would let a join take a backlog above its peak.
-  excess = tally.total.checked_sub(tally.count * backlog.rate) else return true
-  excess <= surge.height - (backlog.peak - backlog.current)
+  excess = tally.total.checked_sub(tally.count * @backlog.rate) else return true
+  excess <= @surge.height - (@backlog.peak - @backlog.current)
 }
 
-// Moves a backlog to what a tick's amount and service left of it, which is negative if the queue
-// ran dry. Returns whether that set a peak.
-pub fn advance(edit backlog: Backlog, level: i128, tick: Int) -> Bool {
-  // Service that isn't used can't be saved for later.
-  backlog.current = at_least_zero(level)
-  if backlog.current <= backlog.peak { return false }
-  backlog.peak = backlog.current
-  backlog.peak_tick = tick
-  true
-}
+// Returns the queue of one stream followed by another, given what each did alone.
+// It's `inline` so that a join doesn't copy three queues for each rate.
+pub inline fn Queue.followed_by(self, later: Queue, tally: Tally, later_tally: Tally) -> Queue {
+  // These are plain `require`s, so that an importer's proof can use them too.
+  require @backlog.current >= 0 and later.surge.height >= 0
+  require max(later_tally.total, later.surge.height) <= i128.max_value() - @backlog.current
+  require tally.total <= i128.max_value() - later.surge.height
+  claim if later.backlog.rate == @backlog.rate
+      and later.backlog.current >= 0
+      and @surge.height >= 0 {
+    result.is_join_of(self, later, tally, later_tally)
+  }
 
-// `max` takes several times the instructions on an i128, and this runs for every rate at every
-// tick.
-fn at_least_zero(level: i128) -> i128 {
-  claim result == max(level, 0)
-
-  level & ~(level >> 127)
-}
-
-// Returns the backlog of one stream followed by another, given what the later one did alone.
-pub fn joined(earlier: Backlog, later: Backlog, surge: Surge, tally: Tally) -> Backlog {
-  require earlier.current >= 0
-  require max(tally.total, surge.height) <= i128.max_value() - earlier.current
+  height = unserved(tally.total + later.surge.height, tally.count, @backlog.rate)
+  surge = @surge.raised_to(height, later.surge.tick)
 
   // Until the queue first empties, what's carried in moves with the later stream's amounts. From
   // then on, the backlog is the later stream's own. So it's always the greater of those two.
-  carried = unserved(earlier.current + tally.total, tally.count, earlier.rate)
-  var backlog = Backlog { ..earlier, current: max(carried, later.current) }
+  carried = unserved(@backlog.current + later_tally.total, later_tally.count, @backlog.rate)
+  var backlog = Backlog { ..@backlog, current: max(carried, later.backlog.current) }
 
   // These are in the order of their ticks, so the earliest of equal peaks is kept.
-  backlog.raise_peak(earlier.current + surge.height, surge.tick)
-  backlog.raise_peak(later.peak, later.peak_tick)
-  backlog
-}
-
-// Returns the surge of one stream followed by another. `tally` is the earlier stream's.
-pub fn Surge.followed_by(self, later: Surge, tally: Tally, rate: Int) -> Surge {
-  require rate >= 0 and later.height >= 0 and tally.total <= i128.max_value() - later.height
-
-  @raised_to(unserved(tally.total + later.height, tally.count, rate), later.tick)
+  backlog.raise_peak(@backlog.current + later.surge.height, later.surge.tick)
+  backlog.raise_peak(later.backlog.peak, later.backlog.peak_tick)
+  Queue { backlog, surge }
 }
 
 fn Backlog.raise_peak(edit self, level: i128, tick: Int?) {
@@ -94,13 +66,13 @@ fn Backlog.raise_peak(edit self, level: i128, tick: Int?) {
   }
 }
 
-fn Surge.raised_to(self, height: i128, tick: Int?) -> Surge {
+pub fn Surge.raised_to(self, height: i128, tick: Int?) -> Surge {
   if height > @height { Surge { height, tick } } else { self }
 }
 
 // Returns what's left of `total` after `count` ticks of service. It compares first, since a
 // difference that's below zero might not fit in an i128.
-fn unserved(total: i128, count: Count, rate: Int) -> i128 {
+pub fn unserved(total: i128, count: Count, rate: Int) -> i128 {
   require rate >= 0
   claim result == max(total - count * rate, 0)
 
@@ -112,7 +84,21 @@ pub fn smallest_rate_that_fits(backlogs: [Backlog], buffer: i128) -> Int? {
   backlogs.filter(backlog => backlog.peak <= buffer).min_by(backlog => backlog.rate)?.rate
 }
 
+pub fn have_same_rates(backlogs: [Backlog], others: [Backlog]) -> Bool {
+  claim result == (rates_of(backlogs) == rates_of(others))
+
+  if backlogs.size != others.size { return false }
+  for at, backlog in backlogs {
+    prove rates_of(backlogs)[at] == backlog.rate and rates_of(others)[at] == others[at].rate
+    if backlog.rate != others[at].rate { return false }
+  }
+
+  true
+}
+
 // The rest of this file is only for the proofs, and is never compiled.
+
+pub spec fn rates_of(backlogs: [Backlog]) -> [Int] { backlogs.map(backlog => backlog.rate) }
 
 // What's left waiting after these readings. Skipped ticks bring nothing and serve nothing.
 pub spec fn waiting(readings: [Reading], rate: Int) -> Int {
@@ -201,34 +187,16 @@ pub proof fn fitting_is_absorbing(readings: [Reading], rate: Int, buffer: Int) {
   }
 }
 
-// How far the amounts were ahead of the service at the peak, if the queue hasn't run dry since.
-spec fn excess_at_peak(backlog: Backlog, tally: Tally) -> Int {
-  tally.total - tally.count * backlog.rate + (backlog.peak - backlog.current)
-}
-
-pub spec fn Gauge.height(self, backlog: Backlog, tally: Tally) -> Int {
-  if @is_stale { max(@noted.height, max(excess_at_peak(backlog, tally), 0)) } else { @noted.height }
-}
-
-pub spec fn Gauge.tick(self, backlog: Backlog, tally: Tally) -> Int? {
-  if @height(backlog, tally) > @noted.height { backlog.peak_tick } else { @noted.tick }
-}
-
-// What keeps a rate's arithmetic from overflowing. It holds even after a forged save.
-pub spec fn Gauge.is_in_range(self, backlog: Backlog, tally: Tally) -> Bool {
+pub spec fn Queue.is_within_tally(self, tally: Tally) -> Bool {
   most = tally.count * Int.max_value()
-  0 <= backlog.current <= backlog.peak <= most
-    and 0 <= @noted.height <= most
-    and if @is_stale {
-      tally.total + (backlog.peak - backlog.current) <= most
-    } else {
-      excess_at_peak(backlog, tally) <= @noted.height
-    }
+  0 <= @backlog.current <= @backlog.peak <= most
+    and 0 <= @surge.height <= most
+    and tally.excess(@backlog.rate) + (@backlog.peak - @backlog.current) <= @surge.height
 }
 
-pub spec fn Gauge.summarizes(self, backlog: Backlog, tally: Tally, readings: [Reading]) -> Bool {
-  is_backlog_of(backlog, readings)
-    and is_surge_of(@height(backlog, tally), @tick(backlog, tally), readings, backlog.rate)
+// Whether this is the queue that these readings would have made.
+pub spec fn Queue.summarizes(self, readings: [Reading]) -> Bool {
+  is_backlog_of(@backlog, readings) and is_surge_of(@surge, readings, @backlog.rate)
 }
 
 // How far the amounts are ahead of the service, which is negative if they're behind.
@@ -239,13 +207,14 @@ spec fn excess(readings: [Reading], rate: Int) -> Int {
   excess(readings[..readings.size - 1], rate) + last.amount - rate
 }
 
-spec fn is_surge_of(height: Int, tick: Int?, readings: [Reading], rate: Int) -> Bool {
-  every count in 0..=readings.size { excess(readings[..count], rate) <= height } and match tick {
-    none => height == 0
-    some(reached) => any at in 0..readings.size {
-      readings[at].tick == reached and first_surges_to(readings, at, rate, height)
+spec fn is_surge_of(surge: Surge, readings: [Reading], rate: Int) -> Bool {
+  every count in 0..=readings.size { excess(readings[..count], rate) <= surge.height }
+    and match surge.tick {
+      none => surge.height == 0
+      some(reached) => any at in 0..readings.size {
+        readings[at].tick == reached and first_surges_to(readings, at, rate, surge.height)
+      }
     }
-  }
 }
 
 spec fn first_surges_to(readings: [Reading], at: Int, rate: Int, height: Int) -> Bool {
@@ -264,7 +233,7 @@ proof fn waiting_keeps_up(readings: [Reading], rate: Int, from: Int, to: Int) {
   if from < to { waiting_keeps_up(readings, rate, from, to - 1) }
 }
 
-pub spec fn is_next_backlog(before: Backlog, after: Backlog, reading: Reading) -> Bool {
+spec fn is_next_backlog(before: Backlog, after: Backlog, reading: Reading) -> Bool {
   after.rate == before.rate
     and after.current == max(before.current + reading.amount - before.rate, 0)
     and after.peak == max(before.peak, after.current)
@@ -272,31 +241,31 @@ pub spec fn is_next_backlog(before: Backlog, after: Backlog, reading: Reading) -
       == if after.peak > before.peak { some(reading.tick) } else { before.peak_tick }
 }
 
-pub spec fn is_next_gauge(before: Lane, gauge: Gauge, reading: Reading) -> Bool {
-  level = before.backlog.current + reading.amount - before.backlog.rate
-  if level < 0 {
-    return not gauge.is_stale
-      and gauge.noted.height == before.height()
-      and gauge.noted.tick == before.tick()
-  }
-
-  gauge.noted == before.gauge.noted
-    and gauge.is_stale == (before.gauge.is_stale or level > before.backlog.peak)
+// Whether this is what one more reading makes of `before`. `tally` doesn't count that reading.
+pub spec fn Queue.is_next_after(self, before: Queue, tally: Tally, reading: Reading) -> Bool {
+  rate = before.backlog.rate
+  is_next_backlog(before.backlog, @backlog, reading)
+    and is_raised_surge(
+      before.surge,
+      @surge,
+      tally.excess(rate) + reading.amount - rate,
+      reading.tick,
+    )
 }
 
-pub proof fn backlog_carries_on(
-  before: Backlog,
-  after: Backlog,
-  earlier: [Reading],
-  reading: Reading,
-) {
+spec fn is_raised_surge(before: Surge, after: Surge, height: Int, tick: Int?) -> Bool {
+  after.height == max(before.height, height)
+    and after.tick == if height > before.height { tick } else { before.tick }
+}
+
+proof fn backlog_carries_on(before: Backlog, after: Backlog, earlier: [Reading], reading: Reading) {
   require is_backlog_of(before, earlier) and is_next_backlog(before, after, reading)
   claim is_backlog_of(after, earlier + [reading])
 }
 
 proof fn surge_carries_on(
-  height: Int,
-  tick: Int?,
+  before: Surge,
+  after: Surge,
   rate: Int,
   earlier: [Reading],
   reading: Reading,
@@ -304,41 +273,28 @@ proof fn surge_carries_on(
   spec readings = earlier + [reading]
   spec newest = excess(earlier, rate) + reading.amount - rate
 
-  require is_surge_of(height, tick, earlier, rate)
+  require is_surge_of(before, earlier, rate)
+    and is_raised_surge(before, after, newest, reading.tick)
 
-  claim if newest > height {
-    is_surge_of(newest, reading.tick, readings, rate)
-  } else {
-    is_surge_of(height, tick, readings, rate)
-  }
+  claim is_surge_of(after, readings, rate)
 
   prove every count in 0..=earlier.size { readings[..count] == earlier[..count] }
-  prove if newest > height { first_surges_to(readings, earlier.size, rate, newest) }
+  prove if newest > before.height { first_surges_to(readings, earlier.size, rate, newest) }
 }
 
-// One rate's part of a tracker.
-pub spec data Lane { backlog: Backlog, gauge: Gauge, tally: Tally }
-
-pub spec fn Lane.summarizes(self, readings: [Reading]) -> Bool {
-  @gauge.is_in_range(@backlog, @tally)
-    and @tally.summarizes(readings)
-    and @gauge.summarizes(@backlog, @tally, readings)
-}
-
-pub spec fn Lane.is_next_after(self, before: Lane, reading: Reading) -> Bool {
-  is_next_backlog(before.backlog, @backlog, reading)
-    and is_next_gauge(before, @gauge, reading)
-    and @tally.count == before.tally.count + 1
-    and @tally.total == before.tally.total + reading.amount
-}
-
-pub proof fn lane_carries_on(before: Lane, after: Lane, earlier: [Reading], reading: Reading) {
-  require before.summarizes(earlier) and after.is_next_after(before, reading)
-
-  claim after.gauge.summarizes(after.backlog, after.tally, earlier + [reading])
+pub proof fn queue_carries_on(
+  before: Queue,
+  after: Queue,
+  tally: Tally,
+  earlier: [Reading],
+  reading: Reading,
+) {
+  require before.summarizes(earlier) and tally.summarizes(earlier)
+  require after.is_next_after(before, tally, reading)
+  claim after.summarizes(earlier + [reading])
 
   backlog_carries_on(before.backlog, after.backlog, earlier, reading)
-  surge_carries_on(before.height(), before.tick(), before.backlog.rate, earlier, reading)
+  surge_carries_on(before.surge, after.surge, before.backlog.rate, earlier, reading)
 }
 
 proof fn waiting_after_both(first: [Reading], second: [Reading], rate: Int) {
@@ -363,56 +319,48 @@ proof fn beginnings_of_both(first: [Reading], second: [Reading], rate: Int) {
   }
 }
 
-pub spec fn Lane.height(self) -> Int { @gauge.height(@backlog, @tally) }
-
-pub spec fn Lane.tick(self) -> Int? { @gauge.tick(@backlog, @tally) }
-
-spec fn Lane.excess(self) -> Int { @tally.total - @tally.count * @backlog.rate }
-
-pub spec fn is_joined_backlog(backlog: Backlog, earlier: Backlog, later: Lane) -> Bool {
-  carried = earlier.current + later.height()
+spec fn is_joined_backlog(
+  backlog: Backlog,
+  earlier: Backlog,
+  later: Queue,
+  later_tally: Tally,
+) -> Bool {
+  carried = earlier.current + later.surge.height
   backlog.rate == earlier.rate == later.backlog.rate
-    and backlog.current == max(earlier.current + later.excess(), later.backlog.current)
+    and backlog.current
+      == max(earlier.current + later_tally.excess(earlier.rate), later.backlog.current)
     and backlog.peak == max(earlier.peak, max(carried, later.backlog.peak))
     and backlog.peak_tick
       == if backlog.peak == earlier.peak {
         earlier.peak_tick
       } else if backlog.peak == carried {
-        later.tick()
+        later.surge.tick
       } else {
         later.backlog.peak_tick
       }
 }
 
-pub spec fn is_joined_gauge(gauge: Gauge, earlier: Lane, later: Lane) -> Bool {
-  not gauge.is_stale
-    and gauge.noted.height == max(earlier.height(), earlier.excess() + later.height())
-    and gauge.noted.tick
-      == if gauge.noted.height > earlier.height() { later.tick() } else { earlier.tick() }
-}
-
 proof fn surge_survives_join(
-  gauge: Gauge,
-  earlier: Lane,
-  later: Lane,
+  surge: Surge,
+  earlier: Surge,
+  later: Surge,
+  rate: Int,
   first: [Reading],
   second: [Reading],
 ) {
-  spec rate = earlier.backlog.rate
   spec both = first + second
-  spec height = gauge.noted.height
 
-  require earlier.summarizes(first) and later.summarizes(second) and later.backlog.rate == rate
-  require is_joined_gauge(gauge, earlier, later)
+  require is_surge_of(earlier, first, rate) and is_surge_of(later, second, rate)
+  require is_raised_surge(earlier, surge, excess(first, rate) + later.height, later.tick)
 
-  claim is_surge_of(height, gauge.noted.tick, both, rate)
+  claim is_surge_of(surge, both, rate)
 
   beginnings_of_both(first, second, rate)
-  prove earlier.excess() == excess(first, rate) <= earlier.height()
+  prove excess(first, rate) <= earlier.height
 
   prove every at in 0..second.size {
-    if height > earlier.height() and first_surges_to(second, at, rate, later.height()) {
-      first_surges_to(both, first.size + at, rate, height)
+    if surge.height > earlier.height and first_surges_to(second, at, rate, later.height) {
+      first_surges_to(both, first.size + at, rate, surge.height)
     }
   }
 }
@@ -420,17 +368,18 @@ proof fn surge_survives_join(
 proof fn backlog_survives_join(
   backlog: Backlog,
   earlier: Backlog,
-  later: Lane,
+  later: Queue,
+  later_tally: Tally,
   first: [Reading],
   second: [Reading],
 ) {
   spec rate = earlier.rate
   spec both = first + second
   spec peak = backlog.peak
-  spec carried = earlier.current + later.height()
+  spec carried = earlier.current + later.surge.height
 
   require is_backlog_of(earlier, first) and later.summarizes(second)
-  require is_joined_backlog(backlog, earlier, later)
+  require later_tally.summarizes(second) and is_joined_backlog(backlog, earlier, later, later_tally)
 
   claim is_backlog_of(backlog, both)
 
@@ -440,7 +389,7 @@ proof fn backlog_survives_join(
   prove fits(both, rate, peak)
 
   prove every at in 0..second.size {
-    if earlier.peak < peak == carried and first_surges_to(second, at, rate, later.height()) {
+    if earlier.peak < peak == carried and first_surges_to(second, at, rate, later.surge.height) {
       first_reaches(both, first.size + at, rate, peak)
     }
   } by {
@@ -458,23 +407,33 @@ proof fn backlog_survives_join(
   }
 }
 
-pub spec fn Lane.is_join_of(self, earlier: Lane, later: Lane) -> Bool {
-  is_joined_backlog(@backlog, earlier.backlog, later)
-    and is_joined_gauge(@gauge, earlier, later)
-    and @tally.count == earlier.tally.count + later.tally.count
-    and @tally.total == earlier.tally.total + later.tally.total
+// Whether this is what a join makes of two queues. `tally` is the earlier one's.
+pub spec fn Queue.is_join_of(
+  self,
+  earlier: Queue,
+  later: Queue,
+  tally: Tally,
+  later_tally: Tally,
+) -> Bool {
+  height = tally.excess(earlier.backlog.rate) + later.surge.height
+  is_joined_backlog(@backlog, earlier.backlog, later, later_tally)
+    and is_raised_surge(earlier.surge, @surge, height, later.surge.tick)
 }
 
-pub proof fn lane_survives_join(
-  earlier: Lane,
-  later: Lane,
-  lane: Lane,
+pub proof fn queue_survives_join(
+  earlier: Queue,
+  later: Queue,
+  joined: Queue,
+  tally: Tally,
+  later_tally: Tally,
   first: [Reading],
   second: [Reading],
 ) {
-  require earlier.summarizes(first) and later.summarizes(second) and lane.is_join_of(earlier, later)
-  claim lane.gauge.summarizes(lane.backlog, lane.tally, first + second)
+  require earlier.summarizes(first) and tally.summarizes(first)
+  require later.summarizes(second) and later_tally.summarizes(second)
+  require joined.is_join_of(earlier, later, tally, later_tally)
+  claim joined.summarizes(first + second)
 
-  backlog_survives_join(lane.backlog, earlier.backlog, later, first, second)
-  surge_survives_join(lane.gauge, earlier, later, first, second)
+  backlog_survives_join(joined.backlog, earlier.backlog, later, later_tally, first, second)
+  surge_survives_join(joined.surge, earlier.surge, later.surge, earlier.backlog.rate, first, second)
 }

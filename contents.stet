@@ -4,11 +4,9 @@
 must not panic
 
 import bytes { Bytes }
-import ./backlogs { Backlog, Surge }
+import ./backlogs { Queue }
 import ./records { Record }
 import ./tally { Count, Tally }
-
-pub data Queue { backlog: Backlog, surge: Surge }
 
 // `amounts` is the history, oldest first. Its last amount is `last_tick`'s. The first format has no
 // `estimates`.
@@ -30,5 +28,5 @@ pub fn Contents.is_in_range(self) -> Bool {
   @tally.could_span(@first_tick, @last_tick)
     and @estimates <= @tally.count
     and @amounts.size <= min(@tally.count, records.longest_duration(@records))
-    and @queues.all(queue => backlogs.is_in_range(queue.backlog, queue.surge, @tally))
+    and @queues.all(queue => queue.could_come_from(@tally))
 }

@@ -8,8 +8,8 @@ must not panic
 must terminate
 
 import bytes
-import ./backlogs { Gauge, Lane, Surge, absorbs_every_burst, fits }
-import ./contents { Contents, Queue }
+import ./backlogs { Queue, Surge, absorbs_every_burst, fits, unserved }
+import ./contents { Contents }
 import ./envelope
 import ./records { RecordBook, is_best }
 import ./stream {
@@ -18,6 +18,8 @@ import ./stream {
 }
 import ./tally { Count, Tally }
 import ./timeline
+
+part tracker/gauges
 
 pub type Stretch = records.Stretch
 pub type Record = records.Record
@@ -81,7 +83,7 @@ pub type Tracker {
   claim @tally.is_within_span(@first_tick, @last_tick) and @estimates <= @tally.count
   claim @book.history.goes_up_to(@last_tick) and @book.history.size() <= @tally.count
   claim @gauges.size == @backlogs.size
-    and every at in 0..@backlogs.size { @gauges[at].is_in_range(@backlogs[at], @tally) }
+    and every at in 0..@backlogs.size { @gauges[at].cannot_overflow(@backlogs[at], @tally) }
 
 // Durations are counted in ticks, and rates are amounts per tick. Each list may be in any order.
 pub fn Tracker.new(durations: [Int], rates: [Int] = []) -> Tracker fails SetupError {
@@ -161,6 +163,7 @@ inline fn Tracker.take_in(edit self, reading: Reading) fails OutOfOrder {
   if @last_tick is some(last_tick) and tick <= last_tick { fail OutOfOrder { tick, last_tick } }
 
   @book.add(reading)
+  spec new_tally = Tally { count: @tally.count + 1, total: @tally.total + amount }
 
   // The backlogs are held over a gap. Draining them would assume that nothing arrived in it.
   for at, edit backlog in @backlogs {
@@ -170,16 +173,12 @@ inline fn Tracker.take_in(edit self, reading: Reading) fails OutOfOrder {
     }
 
     invariant every done in 0..at {
-      backlogs.is_next_backlog(before.backlogs[done], @backlogs[done], reading)
-        and backlogs.is_next_gauge(before.lane(done), @gauges[done], reading)
+      @gauges[done].cannot_overflow(@backlogs[done], new_tally)
+        and @gauges[done].queue(@backlogs[done], new_tally)
+          .is_next_after(before.queue(done), @tally, reading)
     }
 
-    level = backlog.current + amount - backlog.rate
-    if @gauges[at].is_stale and level < 0 {
-      @gauges[at] = Gauge { noted: @gauges[at].surge(backlog, @tally) }
-    }
-
-    if backlogs.advance(edit backlog, level, tick) { @gauges[at].is_stale = true }
+    advance_queue(edit backlog, edit @gauges, at, @tally, reading)
   }
 
   @tally = Tally { count: @tally.count + 1, total: @tally.total + amount }
@@ -227,7 +226,11 @@ pub fn Tracker.join(edit self, later: Tracker) fails JoinError {
   claim @rates() == before.rates() and @book.durations() == before.book.durations()
   claim @book.history.size() <= (@book.durations().max() else 0)
 
-  if not (@book.has_durations_of(later.book) and @has_rates_of(later)) { fail :lists_differ }
+  if not (@book.has_durations_of(later.book)
+      and backlogs.have_same_rates(@backlogs, later.backlogs)) {
+    fail :lists_differ
+  }
+
   next = later.first_tick else return
   if @last_tick is some(last) {
     if next <= last { fail :not_later }
@@ -235,6 +238,11 @@ pub fn Tracker.join(edit self, later: Tracker) fails JoinError {
   }
 
   @book.join(later.book)
+  new_tally = Tally {
+    count: @tally.count + later.tally.count,
+    total: @tally.total + later.tally.total,
+  }
+
   for at, edit backlog in @backlogs {
     invariant @gauges.size == @backlogs.size
     invariant every left in at..@backlogs.size {
@@ -242,27 +250,19 @@ pub fn Tracker.join(edit self, later: Tracker) fails JoinError {
     }
 
     invariant every done in 0..at {
-      backlogs.is_joined_backlog(@backlogs[done], before.backlogs[done], later.lane(done))
-        and backlogs.is_joined_gauge(@gauges[done], before.lane(done), later.lane(done))
+      @gauges[done].cannot_overflow(@backlogs[done], new_tally)
+        and @gauges[done].queue(@backlogs[done], new_tally)
+          .is_join_of(before.queue(done), later.queue(done), @tally, later.tally)
     }
 
     prove later.backlogs[at].rate == later.rates()[at] == before.rates()[at] == backlog.rate
-    surge = @gauges[at].surge(backlog, @tally)
-    later_surge = later.surge(at)
-    @gauges[at] = Gauge { noted: surge.followed_by(later_surge, @tally, backlog.rate) }
-    backlog = backlogs.joined(backlog, later.backlogs[at], later_surge, later.tally)
+    join_queue(edit backlog, edit @gauges[at], @tally, later.read_queue(at), later.tally)
   }
 
-  @tally = Tally {
-    count: @tally.count + later.tally.count,
-    total: @tally.total + later.tally.total,
-  }
-
+  @tally = new_tally
   @estimates += later.estimates
   if @first_tick is none { @first_tick = next }
   @last_tick = later.last_tick
-
-  prove every at in 0..@backlogs.size { @gauges[at].is_in_range(@backlogs[at], @tally) }
 
   prove every first: Stream {
     every second: Stream {
@@ -323,10 +323,7 @@ fn Tracker.contents(self) -> Contents {
 
   Contents {
     records: @book.records,
-    queues: List.filled_by(@backlogs.size, at => Queue {
-      backlog: @backlogs[at],
-      surge: @surge(at),
-    }),
+    queues: List.filled_by(@backlogs.size, at => @read_queue(at)),
     first_tick: @first_tick,
     last_tick: @last_tick,
     tally: @tally,
@@ -421,20 +418,9 @@ pub fn Tracker.estimated_ticks(self) -> i128 {
   @estimates
 }
 
-fn Tracker.has_rates_of(self, other: Tracker) -> Bool {
-  @backlogs.map(backlog => backlog.rate) == other.backlogs.map(backlog => backlog.rate)
-}
-
-fn Tracker.surge(self, at: Int) -> Surge {
-  require 0 <= at < @backlogs.size
-  claim result.height == @lane(at).height() and result.tick == @lane(at).tick()
-
-  @gauges[at].surge(@backlogs[at], @tally)
-}
-
 // The rest of this file is only for the proofs, and is never compiled.
 
-spec fn Tracker.rates(self) -> [Int] { @backlogs.map(backlog => backlog.rate) }
+spec fn Tracker.rates(self) -> [Int] { backlogs.rates_of(@backlogs) }
 
 // Whether this is the tracker that these readings would have made, if they'd been added in turn.
 spec fn Tracker.summarizes(self, readings: [Reading]) -> Bool {
@@ -444,7 +430,7 @@ spec fn Tracker.summarizes(self, readings: [Reading]) -> Bool {
     and @tally.summarizes(readings)
     and @estimates == estimates_in(readings)
     and @book.summarizes(readings)
-    and every at in 0..@backlogs.size { @gauges[at].summarizes(@backlogs[at], @tally, readings) }
+    and every at in 0..@backlogs.size { @queue(at).summarizes(readings) }
 }
 
 spec fn is_smallest_that_fits(
@@ -473,12 +459,6 @@ spec fn is_smallest_that_absorbs(
     }
 }
 
-spec fn Tracker.lane(self, at: Int) -> Lane {
-  require 0 <= at < @backlogs.size
-
-  Lane { backlog: @backlogs[at], gauge: @gauges[at], tally: @tally }
-}
-
 spec fn Tracker.holds(self, saved: Contents) -> Bool {
   saved.records == @book.records
     and saved.first_tick == @first_tick
@@ -487,11 +467,7 @@ spec fn Tracker.holds(self, saved: Contents) -> Bool {
     and saved.estimates == @estimates
     and @book.history.holds(saved.amounts)
     and saved.queues.size == @backlogs.size
-    and every at, queue in saved.queues {
-      queue.backlog == @backlogs[at]
-        and queue.surge.height == @lane(at).height()
-        and queue.surge.tick == @lane(at).tick()
-    }
+    and every at, queue in saved.queues { queue == @queue(at) }
 }
 
 // The backlogs and recommendations are what they'd be if each estimate had been an ordinary amount.
@@ -531,16 +507,14 @@ proof fn tracker_carries_on(before: Tracker, after: Tracker, earlier: [Reading],
   require after.estimates == estimates_in(readings)
   require after.backlogs.size == before.backlogs.size
   require every at in 0..after.backlogs.size {
-    after.lane(at).is_next_after(before.lane(at), reading)
+    after.queue(at).is_next_after(before.queue(at), before.tally, reading)
   }
 
   claim after.summarizes(readings)
 
   records.book_carries_on(before.book, after.book, earlier, reading)
-  prove every at in 0..after.backlogs.size {
-    after.gauges[at].summarizes(after.backlogs[at], after.tally, readings)
-  } by {
-    backlogs.lane_carries_on(before.lane(at), after.lane(at), earlier, reading)
+  prove every at in 0..after.backlogs.size { after.queue(at).summarizes(readings) } by {
+    backlogs.queue_carries_on(before.queue(at), after.queue(at), before.tally, earlier, reading)
   }
 }
 
@@ -563,15 +537,21 @@ proof fn tracker_survives_join(
   require joined.estimates == earlier.estimates + later.estimates
   require joined.backlogs.size == earlier.backlogs.size == later.backlogs.size
   require every at in 0..joined.backlogs.size {
-    joined.lane(at).is_join_of(earlier.lane(at), later.lane(at))
+    joined.queue(at).is_join_of(earlier.queue(at), later.queue(at), earlier.tally, later.tally)
   }
 
   claim joined.summarizes(readings)
 
   records.book_survives_join(earlier.book, later.book, joined.book, first, second)
-  prove every at in 0..joined.backlogs.size {
-    joined.gauges[at].summarizes(joined.backlogs[at], joined.tally, readings)
-  } by {
-    backlogs.lane_survives_join(earlier.lane(at), later.lane(at), joined.lane(at), first, second)
+  prove every at in 0..joined.backlogs.size { joined.queue(at).summarizes(readings) } by {
+    backlogs.queue_survives_join(
+      earlier.queue(at),
+      later.queue(at),
+      joined.queue(at),
+      earlier.tally,
+      later.tally,
+      first,
+      second,
+    )
   }
 }

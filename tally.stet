@@ -38,3 +38,6 @@ pub spec fn Tally.is_within_span(self, first_tick: Int?, last_tick: Int?) -> Boo
 pub spec fn Tally.summarizes(self, readings: [Reading]) -> Bool {
   @count == readings.size and @total == total_of(readings)
 }
+
+// How far the amounts are ahead of the service, which is negative if they're behind.
+pub spec fn Tally.excess(self, rate: Int) -> Int { @total - @count * rate }
