@@ -4,7 +4,7 @@
 must not panic
 
 import bytes { Bytes }
-import ./backlogs { Queue }
+import ./queues { Queue }
 import ./records { Record }
 import ./tally { Count, Tally }
 

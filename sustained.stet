@@ -8,9 +8,10 @@ must not panic
 must terminate
 
 import bytes
-import ./backlogs { Queue, Surge, absorbs_every_burst, fits, unserved }
+import ./backlogs { absorbs_every_burst, fits }
 import ./contents { Contents }
 import ./envelope
+import ./queues { Queue, Surge, unserved }
 import ./records { RecordBook, is_best }
 import ./stream {
   Reading, Stream, as_ordinary, ends_measured, estimates_in, is_apart, is_in_order, skipped_ticks,
@@ -514,7 +515,7 @@ proof fn tracker_carries_on(before: Tracker, after: Tracker, earlier: [Reading],
 
   records.book_carries_on(before.book, after.book, earlier, reading)
   prove every at in 0..after.backlogs.size { after.queue(at).summarizes(readings) } by {
-    backlogs.queue_carries_on(before.queue(at), after.queue(at), before.tally, earlier, reading)
+    queues.queue_carries_on(before.queue(at), after.queue(at), before.tally, earlier, reading)
   }
 }
 
@@ -544,7 +545,7 @@ proof fn tracker_survives_join(
 
   records.book_survives_join(earlier.book, later.book, joined.book, first, second)
   prove every at in 0..joined.backlogs.size { joined.queue(at).summarizes(readings) } by {
-    backlogs.queue_survives_join(
+    queues.queue_survives_join(
       earlier.queue(at),
       later.queue(at),
       joined.queue(at),
