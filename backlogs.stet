@@ -72,3 +72,29 @@ pub spec fn absorbs_every_burst(readings: [Reading], rate: Int, buffer: Int) -> 
     every from in 0..=to { total_of(readings[from..to]) <= rate * (to - from) + buffer }
   }
 }
+
+pub spec fn is_smallest_that_fits(
+  choice: Int?,
+  rates: [Int],
+  readings: [Reading],
+  buffer: Int,
+) -> Bool {
+  (if choice is some(rate) { rates.has(rate) and fits(readings, rate, buffer) })
+    and every rate in rates {
+      if fits(readings, rate, buffer) { choice is some(chosen) and chosen <= rate }
+    }
+}
+
+// No burst in the stream would have overflowed the buffer at the chosen rate. And nobody is sold
+// more than they need, or turned away when a listed rate would have done.
+pub spec fn is_smallest_that_absorbs(
+  choice: Int?,
+  rates: [Int],
+  readings: [Reading],
+  buffer: Int,
+) -> Bool {
+  (if choice is some(rate) { absorbs_every_burst(readings, rate, buffer) })
+    and every rate in rates {
+      if absorbs_every_burst(readings, rate, buffer) { choice is some(chosen) and chosen <= rate }
+    }
+}

@@ -1,5 +1,7 @@
 // Keeps the greatest total ever sustained over each of many durations, and works out the burst
 // allowance that the stream would need at each candidate rate.
+//
+// This file has the public calls and what they promise. Their inner workings are in tracker/.
 
 pub module
 
@@ -8,7 +10,7 @@ must not panic
 must terminate
 
 import bytes
-import ./backlogs { absorbs_every_burst, fits }
+import ./backlogs { absorbs_every_burst, fits, is_smallest_that_absorbs, is_smallest_that_fits }
 import ./contents { Contents }
 import ./envelope
 import ./queues { Queue, Surge, unserved }
@@ -20,7 +22,7 @@ import ./stream {
 import ./tally { Count, Tally }
 import ./timeline
 
-part tracker/gauges
+part tracker/gauges, tracker/saving, tracker/updates, proofs/tracker
 
 pub type Stretch = records.Stretch
 pub type Record = records.Record
@@ -128,7 +130,7 @@ pub fn Tracker.add(edit self, tick: Int, amount: Int) fails OutOfOrder {
   claim @rates() == (old self).rates() and @book.durations() == (old @book).durations()
   claim @book.history.size() <= (@book.durations().max() else 0)
 
-  @take_in(Reading { tick, amount })
+  @take_in_reading(Reading { tick, amount })
 }
 
 // Adds a guess for a tick whose reading was lost. The backlogs take it as they would any amount.
@@ -154,44 +156,7 @@ pub fn Tracker.add_estimate(edit self, tick: Int, amount: Int) fails OutOfOrder 
   // A guess never makes a record.
   claim @book.records == old @book.records
 
-  @take_in(Reading { tick, amount, is_estimate: true })
-}
-
-inline fn Tracker.take_in(edit self, reading: Reading) fails OutOfOrder {
-  spec before = old self
-
-  Reading { tick, amount, is_estimate } = reading
-  if @last_tick is some(last_tick) and tick <= last_tick { fail OutOfOrder { tick, last_tick } }
-
-  @book.add(reading)
-  spec new_tally = Tally { count: @tally.count + 1, total: @tally.total + amount }
-
-  // The backlogs are held over a gap. Draining them would assume that nothing arrived in it.
-  for at, edit backlog in @backlogs {
-    invariant @gauges.size == @backlogs.size
-    invariant every left in at..@backlogs.size {
-      @backlogs[left] == before.backlogs[left] and @gauges[left] == before.gauges[left]
-    }
-
-    invariant every done in 0..at {
-      @gauges[done].cannot_overflow(@backlogs[done], new_tally)
-        and @gauges[done].queue(@backlogs[done], new_tally)
-          .is_next_after(before.queue(done), @tally, reading)
-    }
-
-    advance_queue(edit backlog, edit @gauges, at, @tally, reading)
-  }
-
-  @tally = Tally { count: @tally.count + 1, total: @tally.total + amount }
-  if is_estimate { @estimates += 1 }
-  if @first_tick is none { @first_tick = tick }
-  @last_tick = tick
-
-  prove every stream: Stream {
-    if before.summarizes(stream.readings) { @summarizes(stream.readings + [reading]) }
-  } by {
-    tracker_carries_on(before, self, stream.readings, reading)
-  }
+  @take_in_reading(Reading { tick, amount, is_estimate: true })
 }
 
 // Takes in a later tracker, as if its amounts had been added to this one. It can only begin on the
@@ -227,53 +192,7 @@ pub fn Tracker.join(edit self, later: Tracker) fails JoinError {
   claim @rates() == before.rates() and @book.durations() == before.book.durations()
   claim @book.history.size() <= (@book.durations().max() else 0)
 
-  if not (@book.has_durations_of(later.book)
-      and backlogs.have_same_rates(@backlogs, later.backlogs)) {
-    fail :lists_differ
-  }
-
-  next = later.first_tick else return
-  if @last_tick is some(last) {
-    if next <= last { fail :not_later }
-    if next == last + 1 and @book.has_open_stretch() { fail :no_gap }
-  }
-
-  @book.join(later.book)
-  new_tally = Tally {
-    count: @tally.count + later.tally.count,
-    total: @tally.total + later.tally.total,
-  }
-
-  for at, edit backlog in @backlogs {
-    invariant @gauges.size == @backlogs.size
-    invariant every left in at..@backlogs.size {
-      @backlogs[left] == before.backlogs[left] and @gauges[left] == before.gauges[left]
-    }
-
-    invariant every done in 0..at {
-      @gauges[done].cannot_overflow(@backlogs[done], new_tally)
-        and @gauges[done].queue(@backlogs[done], new_tally)
-          .is_join_of(before.queue(done), later.queue(done), @tally, later.tally)
-    }
-
-    prove later.backlogs[at].rate == later.rates()[at] == before.rates()[at] == backlog.rate
-    join_queue(edit backlog, edit @gauges[at], @tally, later.read_queue(at), later.tally)
-  }
-
-  @tally = new_tally
-  @estimates += later.estimates
-  if @first_tick is none { @first_tick = next }
-  @last_tick = later.last_tick
-
-  prove every first: Stream {
-    every second: Stream {
-      if before.summarizes(first.readings) and later.summarizes(second.readings) {
-        @summarizes(first.readings + second.readings)
-      }
-    }
-  } by {
-    tracker_survives_join(before, later, self, first.readings, second.readings)
-  }
+  @take_in_tracker(later)
 }
 
 // Returns the tracker's state as bytes, for the caller to store.
@@ -317,36 +236,6 @@ pub fn Tracker.restore(save: [u8]) -> Tracker fails RestoreError {
   saved = bytes.try_decode<Contents>(envelope.unwrap(save)) else fail :damaged
   if not saved.is_in_range() { fail :damaged }
   Tracker.of_contents(saved)
-}
-
-fn Tracker.contents(self) -> Contents {
-  claim @holds(result) and result.is_in_range()
-
-  Contents {
-    records: @book.records,
-    queues: List.filled_by(@backlogs.size, at => @read_queue(at)),
-    first_tick: @first_tick,
-    last_tick: @last_tick,
-    tally: @tally,
-    amounts: @book.history.amounts(),
-    estimates: @estimates,
-  }
-}
-
-fn Tracker.of_contents(take saved: Contents) -> Tracker {
-  require saved.is_in_range()
-  claim result.holds(old saved)
-
-  Tracker {
-    // A tracker with no last tick has no amounts to date by it.
-    book: RecordBook.resume(saved.records, saved.amounts, saved.last_tick else 0),
-    backlogs: saved.queues.map(queue => queue.backlog),
-    gauges: saved.queues.map(queue => Gauge { noted: queue.surge }),
-    first_tick: saved.first_tick,
-    last_tick: saved.last_tick,
-    tally: saved.tally,
-    estimates: saved.estimates,
-  }
 }
 
 // Returns the record for each duration, in the order that they were listed.
@@ -434,43 +323,6 @@ spec fn Tracker.summarizes(self, readings: [Reading]) -> Bool {
     and every at in 0..@backlogs.size { @queue(at).summarizes(readings) }
 }
 
-spec fn is_smallest_that_fits(
-  choice: Int?,
-  rates: [Int],
-  readings: [Reading],
-  buffer: Int,
-) -> Bool {
-  (if choice is some(rate) { rates.has(rate) and fits(readings, rate, buffer) })
-    and every rate in rates {
-      if fits(readings, rate, buffer) { choice is some(chosen) and chosen <= rate }
-    }
-}
-
-// No burst in the stream would have overflowed the buffer at the chosen rate. And nobody is sold
-// more than they need, or turned away when a listed rate would have done.
-spec fn is_smallest_that_absorbs(
-  choice: Int?,
-  rates: [Int],
-  readings: [Reading],
-  buffer: Int,
-) -> Bool {
-  (if choice is some(rate) { absorbs_every_burst(readings, rate, buffer) })
-    and every rate in rates {
-      if absorbs_every_burst(readings, rate, buffer) { choice is some(chosen) and chosen <= rate }
-    }
-}
-
-spec fn Tracker.holds(self, saved: Contents) -> Bool {
-  saved.records == @book.records
-    and saved.first_tick == @first_tick
-    and saved.last_tick == @last_tick
-    and saved.tally == @tally
-    and saved.estimates == @estimates
-    and @book.history.holds(saved.amounts)
-    and saved.queues.size == @backlogs.size
-    and every at, queue in saved.queues { queue == @queue(at) }
-}
-
 // The backlogs and recommendations are what they'd be if each estimate had been an ordinary amount.
 claim every stream: Stream {
   every a: Tracker {
@@ -485,74 +337,4 @@ claim every stream: Stream {
   }
 } by {
   estimates_queue_as_amounts(a, b, stream.readings)
-}
-
-proof fn estimates_queue_as_amounts(a: Tracker, b: Tracker, readings: [Reading]) {
-  require a.summarizes(readings) and b.summarizes(as_ordinary(readings)) and a.rates() == b.rates()
-  claim a.backlogs == b.backlogs
-
-  prove every at in 0..a.backlogs.size { a.backlogs[at] == b.backlogs[at] } by {
-    backlogs.backlog_is_the_same(a.backlogs[at], b.backlogs[at], readings, as_ordinary(readings))
-  }
-}
-
-proof fn tracker_carries_on(before: Tracker, after: Tracker, earlier: [Reading], reading: Reading) {
-  spec readings = earlier + [reading]
-
-  require before.summarizes(earlier)
-    and not (before.last_tick is some(last) and reading.tick <= last)
-  require after.first_tick == (before.first_tick else reading.tick)
-    and after.last_tick == reading.tick
-  require after.tally.summarizes(readings)
-    and records.is_next_book(before.book, after.book, reading)
-  require after.estimates == estimates_in(readings)
-  require after.backlogs.size == before.backlogs.size
-  require every at in 0..after.backlogs.size {
-    after.queue(at).is_next_after(before.queue(at), before.tally, reading)
-  }
-
-  claim after.summarizes(readings)
-
-  records.book_carries_on(before.book, after.book, earlier, reading)
-  prove every at in 0..after.backlogs.size { after.queue(at).summarizes(readings) } by {
-    queues.queue_carries_on(before.queue(at), after.queue(at), before.tally, earlier, reading)
-  }
-}
-
-proof fn tracker_survives_join(
-  earlier: Tracker,
-  later: Tracker,
-  joined: Tracker,
-  first: [Reading],
-  second: [Reading],
-) {
-  spec readings = first + second
-
-  require earlier.summarizes(first) and later.summarizes(second)
-  require second.size > 0 and is_in_order(readings)
-  require is_apart(first, second, earlier.book.history.capacity())
-  require joined.first_tick == (earlier.first_tick else later.first_tick)
-    and joined.last_tick == later.last_tick
-  require joined.tally.summarizes(readings)
-    and records.is_joined_book(earlier.book, later.book, joined.book)
-  require joined.estimates == earlier.estimates + later.estimates
-  require joined.backlogs.size == earlier.backlogs.size == later.backlogs.size
-  require every at in 0..joined.backlogs.size {
-    joined.queue(at).is_join_of(earlier.queue(at), later.queue(at), earlier.tally, later.tally)
-  }
-
-  claim joined.summarizes(readings)
-
-  records.book_survives_join(earlier.book, later.book, joined.book, first, second)
-  prove every at in 0..joined.backlogs.size { joined.queue(at).summarizes(readings) } by {
-    queues.queue_survives_join(
-      earlier.queue(at),
-      later.queue(at),
-      joined.queue(at),
-      earlier.tally,
-      later.tally,
-      first,
-      second,
-    )
-  }
 }
