@@ -12,7 +12,7 @@ pub data Stretch { first_tick: Int, last_tick: Int, total: i128 }
 pub data Record { duration: Int, best: Stretch? = none } where duration >= 1
 
 pub type RecordBook { pub readonly records: List<Record>, pub readonly history: History }
-  claim @history.capacity() == (@durations().max() else 0)
+  claim @history.capacity() == @longest_listed()
   claim every record in @records { record.duration <= @history.capacity() }
 
 pub fn RecordBook.new(durations: [Int]) -> RecordBook {
@@ -20,10 +20,8 @@ pub fn RecordBook.new(durations: [Int]) -> RecordBook {
   claim result.history.readings.size == 0 and result.durations() == durations
   claim result.summarizes([])
 
-  RecordBook {
-    records: durations.map(duration => Record { duration }),
-    history: History.new(durations.max() else 0),
-  }
+  records = durations.map(duration => Record { duration })
+  RecordBook { history: History.new(longest_duration(records)), records }
 }
 
 // Returns a book that goes on from these records, and from the amounts that led up to `last_tick`.
@@ -36,7 +34,7 @@ pub fn RecordBook.resume(take records: List<Record>, amounts: [Int], last_tick: 
 }
 
 pub fn longest_duration(records: [Record]) -> Int {
-  records.map(record => record.duration).max() else 0
+  records.max_by(record => record.duration)?.duration else 0
 }
 
 pub fn RecordBook.add(edit self, reading: Reading) {
@@ -129,6 +127,9 @@ spec fn is_unbeaten(stretch: Stretch, duration: Int, readings: [Reading]) -> Boo
 }
 
 pub spec fn RecordBook.durations(self) -> [Int] { @records.map(record => record.duration) }
+
+// This is kept apart from `longest_duration`, which the claims check against it.
+pub spec fn RecordBook.longest_listed(self) -> Int { @durations().max() else 0 }
 
 pub spec fn is_next_book(before: RecordBook, after: RecordBook, reading: Reading) -> Bool {
   after.history.readings == before.history.readings + [reading]

@@ -37,17 +37,6 @@ pub spec fn is_apart(earlier: [Reading], later: [Reading], longest: Int) -> Bool
     or earlier[earlier.size - 1].tick + 1 < later[0].tick
 }
 
-// How many ticks are skipped between one reading and the next, in all.
-pub spec fn skipped_ticks(readings: [Reading]) -> Int {
-  claim if readings.size > 0 {
-    result == readings[readings.size - 1].tick - readings[0].tick + 1 - readings.size
-  }
-
-  size = readings.size
-  if size < 2 { return 0 }
-  skipped_ticks(readings[..size - 1]) + (readings[size - 1].tick - readings[size - 2].tick - 1)
-}
-
 // How many ticks have no measured amount, from the first to the last with both included.
 pub spec fn unmeasured_ticks(readings: [Reading]) -> Int {
   (some(first), some(last)) = (readings.first(), readings.last()) else return 0

@@ -16,7 +16,7 @@ import ./envelope
 import ./queues { Queue, Surge, unserved }
 import ./records { RecordBook, is_best }
 import ./stream {
-  Reading, Stream, as_ordinary, ends_measured, estimates_in, is_apart, is_in_order, skipped_ticks,
+  Reading, Stream, as_ordinary, ends_measured, estimates_in, is_apart, is_in_order,
   unmeasured_ticks,
 }
 import ./tally { Count, Tally }
@@ -72,8 +72,8 @@ JoinError is Shown {
 // `backlogs` and `gauges` have an entry for each rate, in the order that they were listed.
 // `tally` counts an estimate as it does any amount, and `estimates` says how many there were.
 //
-// The claims here are what rules out an overflow, and hold even after a forged save. That the
-// answers are right is claimed by each call, of every stream that the tracker `summarizes`.
+// The first three claims are what rules out an overflow, and hold even after a forged save. That
+// the answers are right is claimed by each call, of every stream that the tracker `summarizes`.
 pub type Tracker {
   book: RecordBook,
   pub readonly backlogs: List<Backlog>,
@@ -87,6 +87,18 @@ pub type Tracker {
   claim @book.history.goes_up_to(@last_tick) and @book.history.size() <= @tally.count
   claim @gauges.size == @backlogs.size
     and every at in 0..@backlogs.size { @gauges[at].cannot_overflow(@backlogs[at], @tally) }
+
+  // History never outgrows the longest duration.
+  claim @book.history.size() <= @book.longest_listed()
+
+  // These go for `add`, `add_estimate` and `join`. A call that's refused changes nothing, and no
+  // call changes the lists.
+  claim every pub method {
+    if fails { identical(self, old self) }
+  }
+  claim every pub method {
+    @rates() == (old self).rates() and @book.durations() == (old @book).durations()
+  }
 
 // Durations are counted in ticks, and rates are amounts per tick. Each list may be in any order.
 pub fn Tracker.new(durations: [Int], rates: [Int] = []) -> Tracker fails SetupError {
@@ -113,22 +125,9 @@ pub fn Tracker.new(durations: [Int], rates: [Int] = []) -> Tracker fails SetupEr
 // Adds one tick's amount. Ticks can be numbered from anywhere, but have to rise, and any that are
 // skipped count as missing. A call that fails changes nothing.
 pub fn Tracker.add(edit self, tick: Int, amount: Int) fails OutOfOrder {
-  spec before = old self
-
-  claim fails == (old @last_tick is some(last) and tick <= last)
-  claim if fails OutOfOrder(refused) {
-    refused.tick == tick and refused.last_tick == old @last_tick
-  }
-
-  claim if fails { identical(self, old self) }
-  claim every stream: Stream {
-    if succeeds and before.summarizes(stream.readings) {
-      @summarizes(stream.readings + [Reading { tick, amount }])
-    }
-  }
-
-  claim @rates() == (old self).rates() and @book.durations() == (old @book).durations()
-  claim @book.history.size() <= (@book.durations().max() else 0)
+  claim fails == ((old self).refusal_of(tick) is not none)
+  claim if fails OutOfOrder(refused) { refused == (old self).refusal_of(tick) }
+  claim if succeeds { @has_taken_in(Reading { tick, amount }, old self) }
 
   @take_in_reading(Reading { tick, amount })
 }
@@ -136,22 +135,11 @@ pub fn Tracker.add(edit self, tick: Int, amount: Int) fails OutOfOrder {
 // Adds a guess for a tick whose reading was lost. The backlogs take it as they would any amount.
 // But its tick is still missing, so no stretch that includes it sets a record.
 pub fn Tracker.add_estimate(edit self, tick: Int, amount: Int) fails OutOfOrder {
-  spec before = old self
-
-  claim fails == (old @last_tick is some(last) and tick <= last)
-  claim if fails OutOfOrder(refused) {
-    refused.tick == tick and refused.last_tick == old @last_tick
+  claim fails == ((old self).refusal_of(tick) is not none)
+  claim if fails OutOfOrder(refused) { refused == (old self).refusal_of(tick) }
+  claim if succeeds {
+    @has_taken_in(Reading { tick, amount, is_estimate: true }, old self)
   }
-
-  claim if fails { identical(self, old self) }
-  claim every stream: Stream {
-    if succeeds and before.summarizes(stream.readings) {
-      @summarizes(stream.readings + [Reading { tick, amount, is_estimate: true }])
-    }
-  }
-
-  claim @rates() == (old self).rates() and @book.durations() == (old @book).durations()
-  claim @book.history.size() <= (@book.durations().max() else 0)
 
   // A guess never makes a record.
   claim @book.records == old @book.records
@@ -180,7 +168,6 @@ pub fn Tracker.join(edit self, later: Tracker) fails JoinError {
     }
   }
 
-  claim if fails { identical(self, before) }
   claim every first: Stream {
     every second: Stream {
       if succeeds and before.summarizes(first.readings) and later.summarizes(second.readings) {
@@ -188,9 +175,6 @@ pub fn Tracker.join(edit self, later: Tracker) fails JoinError {
       }
     }
   }
-
-  claim @rates() == before.rates() and @book.durations() == before.book.durations()
-  claim @book.history.size() <= (@book.durations().max() else 0)
 
   @take_in_tracker(later)
 }
@@ -287,10 +271,7 @@ pub fn Tracker.recommend(self, buffer: i128) -> Int? {
 // amount. So it counts those that have an estimate.
 pub fn Tracker.missing_ticks(self) -> i128 {
   claim every stream: Stream {
-    if @summarizes(stream.readings) {
-      result == skipped_ticks(stream.readings) + estimates_in(stream.readings)
-        and result == unmeasured_ticks(stream.readings)
-    }
+    if @summarizes(stream.readings) { result == unmeasured_ticks(stream.readings) }
   }
 
   (some(first), some(last)) = (@first_tick, @last_tick) else return 0
@@ -321,6 +302,20 @@ spec fn Tracker.summarizes(self, readings: [Reading]) -> Bool {
     and @estimates == estimates_in(readings)
     and @book.summarizes(readings)
     and every at in 0..@backlogs.size { @queue(at).summarizes(readings) }
+}
+
+// The failure that an amount or an estimate at this tick gets, if any. It's `pub` so that callers
+// can read that promise, and use it in their proofs.
+pub spec fn Tracker.refusal_of(self, tick: Int) -> OutOfOrder? {
+  last_tick = try @last_tick
+  if tick <= last_tick { OutOfOrder { tick, last_tick } } else { none }
+}
+
+// Whether this summarizes the stream that `before` did, with one more reading on its end.
+spec fn Tracker.has_taken_in(self, reading: Reading, before: Tracker) -> Bool {
+  every stream: Stream {
+    if before.summarizes(stream.readings) { @summarizes(stream.readings + [reading]) }
+  }
 }
 
 // The backlogs and recommendations are what they'd be if each estimate had been an ordinary amount.
