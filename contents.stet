@@ -24,7 +24,7 @@ pub Contents is Bytes
 
 // Whether every number is one that the ticks could have brought about. This is what keeps a forgery
 // from overflowing a later call. It doesn't show that the numbers agree with one another.
-pub fn Contents.is_in_range(self) -> Bool {
+pub fn Contents.is_safe_to_restore(self) -> Bool {
   @tally.could_span(@first_tick, @last_tick)
     and @estimates <= @tally.count
     and @amounts.size <= min(@tally.count, records.longest_duration(@records))

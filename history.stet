@@ -3,7 +3,7 @@
 must not panic
 
 import ./ring { Ring }
-import ./stream { Reading, is_apart, is_complete, is_in_order, total_of }
+import ./stream { Reading, is_complete, is_in_order, no_window_crosses, total_of }
 
 // `sum` is the total of every amount so far. `earlier_sums` has what it was just before each of the
 // newest ticks since the last gap or estimate, so a window's total takes one subtraction.
@@ -183,14 +183,14 @@ pub proof fn window_is_kept(history: History, readings: [Reading], duration: Int
 
 pub proof fn end_survives_join(history: History, earlier: [Reading], later: [Reading]) {
   require history.is_end_of(later) and later.size > 0
-  require is_apart(earlier, later, history.capacity())
+  require no_window_crosses(earlier, later, history.capacity())
   claim history.is_end_of(earlier + later)
 
   run_stops_at_seam(earlier, later, history.capacity())
 }
 
 proof fn run_stops_at_seam(earlier: [Reading], later: [Reading], longest: Int) {
-  require later.size > 0 and is_apart(earlier, later, longest)
+  require later.size > 0 and no_window_crosses(earlier, later, longest)
   claim min(run_length(earlier + later), longest) == min(run_length(later), longest)
   decreases later.size
 

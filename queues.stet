@@ -115,7 +115,8 @@ spec fn excess(readings: [Reading], rate: Int) -> Int {
   excess(readings[..readings.size - 1], rate) + last.amount - rate
 }
 
-pub spec fn Queue.is_within_tally(self, tally: Tally) -> Bool {
+// What `could_come_from` tests.
+spec fn Queue.is_within_tally(self, tally: Tally) -> Bool {
   most = tally.count * Int.max_value()
   0 <= @backlog.current <= @backlog.peak <= most
     and 0 <= @surge.height <= most

@@ -3,7 +3,7 @@
 must not panic
 
 import ./history { History }
-import ./stream { Reading, is_apart, is_complete, is_in_order, total_of }
+import ./stream { Reading, is_complete, is_in_order, no_window_crosses, total_of }
 
 // A run of ticks with none missing. It includes both its first tick and its last.
 pub data Stretch { first_tick: Int, last_tick: Int, total: i128 }
@@ -211,7 +211,7 @@ pub proof fn book_survives_join(
 ) {
   require earlier.summarizes(first) and later.summarizes(second)
   require is_in_order(first + second) and second.size > 0
-  require is_apart(first, second, later.history.capacity())
+  require no_window_crosses(first, second, later.history.capacity())
   require is_joined_book(earlier, later, joined)
   claim joined.summarizes(first + second)
 
@@ -228,7 +228,7 @@ proof fn window_is_on_one_side(first: [Reading], second: [Reading], from: Int, d
   spec both = first + second
   spec later_from = from - first.size
 
-  require is_apart(first, second, duration)
+  require no_window_crosses(first, second, duration)
 
   claim is_complete(both, from, duration)
     == (is_complete(first, from, duration) or is_complete(second, later_from, duration))
@@ -245,7 +245,7 @@ proof fn best_of_two(a: Stretch?, b: Stretch?, duration: Int, first: [Reading], 
   spec both = first + second
 
   require is_best(a, duration, first) and is_best(b, duration, second)
-  require is_in_order(both) and is_apart(first, second, duration)
+  require is_in_order(both) and no_window_crosses(first, second, duration)
 
   claim is_best(better_of(a, b), duration, both)
 

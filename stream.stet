@@ -1,7 +1,10 @@
-// The terms in which the claims describe a whole stream. The code never stores one.
+// A stream is a series of readings. The code handles one Reading at a time, and only the claims
+// speak of a whole stream.
 
 // An estimate is the caller's guess for a tick that wasn't measured.
 pub data Reading { tick: Int, amount: Int, is_estimate: Bool = false }
+
+// The rest of this file is only for the proofs, and is never compiled.
 
 // Lets a claim range over every stream. A plain list would stop at the size that memory can hold.
 pub spec data Stream { readings: List<Reading> }
@@ -29,8 +32,9 @@ pub spec fn ends_measured(readings: [Reading]) -> Bool {
   readings.last() is some(last) and not last.is_estimate
 }
 
-// Whether the seam between two streams keeps every window of up to `longest` ticks on one side.
-pub spec fn is_apart(earlier: [Reading], later: [Reading], longest: Int) -> Bool {
+// Whether the seam between two streams keeps every complete window of up to `longest` ticks on one
+// side. That can be so even if no tick is skipped between them.
+pub spec fn no_window_crosses(earlier: [Reading], later: [Reading], longest: Int) -> Bool {
   longest <= 1
     or not ends_measured(earlier)
     or later.size == 0

@@ -16,7 +16,7 @@ import ./envelope
 import ./queues { Queue, Surge, unserved }
 import ./records { RecordBook, is_best }
 import ./stream {
-  Reading, Stream, as_ordinary, ends_measured, estimates_in, is_apart, is_in_order,
+  Reading, Stream, as_ordinary, ends_measured, estimates_in, is_in_order, no_window_crosses,
   unmeasured_ticks,
 }
 import ./tally { Count, Tally }
@@ -212,13 +212,13 @@ pub fn Tracker.restore(save: [u8]) -> Tracker fails RestoreError {
   claim every written: Contents {
     if envelope.is_well_formed(save)
         and bytes.spells(envelope.contents_of(save), written)
-        and written.is_in_range() {
+        and written.is_safe_to_restore() {
       succeeds and result.holds(written)
     }
   }
 
   saved = bytes.try_decode<Contents>(envelope.unwrap(save)) else fail :damaged
-  if not saved.is_in_range() { fail :damaged }
+  if not saved.is_safe_to_restore() { fail :damaged }
   Tracker.of_contents(saved)
 }
 

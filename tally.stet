@@ -27,6 +27,7 @@ pub fn Tally.greatest_total(self) -> i128 { @count * Int.max_value() }
 
 // The rest of this file is only for the proofs, and is never compiled.
 
+// What `could_span` tests.
 pub spec fn Tally.is_within_span(self, first_tick: Int?, last_tick: Int?) -> Bool {
   @count * Int.min_value() <= @total <= @count * Int.max_value() and match (first_tick, last_tick) {
     (none, none) => @count == 0

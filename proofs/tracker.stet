@@ -36,7 +36,7 @@ proof fn tracker_survives_join(
 
   require earlier.summarizes(first) and later.summarizes(second)
   require second.size > 0 and is_in_order(readings)
-  require is_apart(first, second, earlier.book.history.capacity())
+  require no_window_crosses(first, second, earlier.book.history.capacity())
   require joined.first_tick == (earlier.first_tick else later.first_tick)
     and joined.last_tick == later.last_tick
   require joined.tally.summarizes(readings)

@@ -3,7 +3,7 @@
 part of sustained
 
 fn Tracker.contents(self) -> Contents {
-  claim @holds(result) and result.is_in_range()
+  claim @holds(result) and result.is_safe_to_restore()
 
   Contents {
     records: @book.records,
@@ -17,7 +17,7 @@ fn Tracker.contents(self) -> Contents {
 }
 
 fn Tracker.of_contents(take saved: Contents) -> Tracker {
-  require saved.is_in_range()
+  require saved.is_safe_to_restore()
   claim result.holds(old saved)
 
   Tracker {
