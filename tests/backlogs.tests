@@ -1,9 +1,9 @@
 import sustained { Backlog, OutOfOrder, Tracker }
-import ./streams { Reading, Steps, feed, readings_of }
+import ./streams { Reading, Steps, readings_of }
+import ./trackers { feed, tracker_of }
 
 test "each rate has its own backlog, whose peak is dated by when it was first reached" {
-  var tracker = Tracker.new([], [5, 0, 9])
-  feed(edit tracker, [9, 7, 0, 0, 9, 7, 4])
+  tracker = tracker_of([], [5, 0, 9], "0:9 1:7 2:0 3:0 4:9 5:7 6:4")
   expect tracker.backlogs == [
     Backlog { rate: 5, current: 5, peak: 6, peak_tick: 1 },
     Backlog { rate: 0, current: 36, peak: 36, peak_tick: 6 },
@@ -12,8 +12,7 @@ test "each rate has its own backlog, whose peak is dated by when it was first re
 }
 
 test "the smallest rate that fits is recommended, whatever the order of the list" {
-  var tracker = Tracker.new([], [8, 2, 5, 8])
-  feed(edit tracker, [9, 7])
+  tracker = tracker_of([], [8, 2, 5, 8], "0:9 1:7")
   expect tracker.recommend(12) == 2
   expect tracker.recommend(11) == 5
   expect tracker.recommend(6) == 5
@@ -30,15 +29,13 @@ test "a rate that overflowed long ago is still ruled out" {
 }
 
 test "a backlog is held over missing ticks, and drained by zeros" {
-  var held = Tracker.new([], [5]), drained = Tracker.new([], [5])
-  feed(edit held, [9, none, none, 9])
-  feed(edit drained, [9, 0, 0, 9])
+  held = tracker_of([], [5], "0:9 3:9")
+  drained = tracker_of([], [5], "0:9 1:0 2:0 3:9")
   expect held.backlogs[0].peak == 8 and drained.backlogs[0].peak == 4
 }
 
 test "a negative amount earns no credit against a later burst" {
-  var tracker = Tracker.new([], [5])
-  feed(edit tracker, [-100, 9])
+  tracker = tracker_of([], [5], "0:-100 1:9")
   expect tracker.backlogs[0].peak == 4
 }
 
@@ -50,8 +47,7 @@ test "an empty stream fits any rate, but nothing fits a negative buffer or an em
 
 test "a backlog too large for an Int is exact" {
   high = Int.max_value()
-  var tracker = Tracker.new([], [0, high])
-  feed(edit tracker, [high, high, high, Int.min_value()])
+  tracker = tracker_of([], [0, high], "0:{high} 1:{high} 2:{high} 3:{Int.min_value()}")
   expect tracker.backlogs[0].peak == i128(high) * 3
   expect tracker.recommend(high) == high
   expect tracker.recommend(i128(high) * 3) == 0
@@ -86,7 +82,7 @@ test "allowances and advice match a search of every span" (listed: [Slow; 4], st
   rates: List<Int> = listed.map(rate => Int(rate))
   readings = readings_of(0, steps)
   var tracker = Tracker.new([], rates)
-  for reading in readings { tracker.add(reading.tick, reading.amount) }
+  feed(edit tracker, readings)
 
   allowances = rates.map(rate => plain_allowance(readings, rate))
   expect tracker.backlogs.map(backlog => backlog.peak) == allowances

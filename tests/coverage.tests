@@ -1,5 +1,6 @@
 import sustained { OutOfOrder, Tracker }
-import ./streams { Steps, feed, readings_of }
+import ./streams { Steps, readings_of }
+import ./trackers { feed, tracker_of }
 
 test "an empty tracker has no first tick, and none missing" {
   tracker = Tracker.new([2], [3])
@@ -7,14 +8,12 @@ test "an empty tracker has no first tick, and none missing" {
 }
 
 test "only the ticks between the first and the last are missing" {
-  var tracker = Tracker.new([])
-  feed(edit tracker, [none, none, 4, none, 0, 0, none, none, 1, none])
+  tracker = tracker_of([], [], "2:4 4:0 5:0 8:1")
   expect tracker.first_tick == 2 and tracker.missing_ticks() == 3
 }
 
 test "a refused amount covers no tick" {
-  var tracker = Tracker.new([2])
-  feed(edit tracker, [none, 1, none, 1])
+  var tracker = tracker_of([2], [], "1:1 3:1")
   expect tracker.add(each(0, 2, 3), 1) fails OutOfOrder { .. }
   expect tracker.first_tick == 1 and tracker.missing_ticks() == 1
 }
@@ -29,7 +28,7 @@ test "more missing ticks than an Int holds are counted exactly" {
 test "coverage matches a look at every tick" (start: i8, steps: Steps) {
   readings = readings_of(start, steps)
   var tracker = Tracker.new([2], [3])
-  for reading in readings { tracker.add(reading.tick, reading.amount) }
+  feed(edit tracker, readings)
 
   var missing = 0
   for tick in -200..300 {

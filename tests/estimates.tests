@@ -1,26 +1,21 @@
 import sustained { Backlog, OutOfOrder, Stretch, Tracker }
-import ./streams { Steps, answers_of, counts, readings_of, tracker_of }
+import ./streams { Steps, readings_of }
+import ./trackers { answers_of, counts, restarted, tracker_of }
 
 expect counts(Tracker.new([2], [3])) == (0, 0)
 
 test "estimates can set a peak, and change the recommendation" {
-  var tracker = tracker_of([1], [5, 8, 10], [(0, 10), (1, 10)])
-  tracker.add_estimate(2, 9)
-  tracker.add_estimate(3, 9)
-  tracker.add(4, 10)
+  tracker = tracker_of([1], [5, 8, 10], "0:10 1:10 2~9 3~9 4:10")
   expect tracker.backlogs.map(backlog => backlog.peak) == [23, 8, 0]
   expect tracker.backlogs.map(backlog => backlog.peak_tick) == [4, 4, none]
   expect tracker.recommend(7) == 10
-  expect tracker_of([1], [5, 8, 10], [(0, 10), (1, 10), (4, 10)]).recommend(7) == 8
+  expect tracker_of([1], [5, 8, 10], "0:10 1:10 4:10").recommend(7) == 8
   expect tracker.best(1) == Stretch { first_tick: 0, last_tick: 0, total: 10 }
   expect counts(tracker) == (2, 2)
 }
 
 test "estimates can drain a queue" {
-  var tracker = tracker_of([], [4], [(0, 12)])
-  tracker.add_estimate(1, 0)
-  tracker.add_estimate(2, 0)
-  tracker.add(3, 9)
+  tracker = tracker_of([], [4], "0:12 1~0 2~0 3:9")
   expect tracker.backlogs == [Backlog { rate: 4, current: 5, peak: 8, peak_tick: 0 }]
   expect counts(tracker) == (2, 2)
 }
@@ -38,8 +33,7 @@ test "an estimate can be the first tick and the last, and is still missing" {
 }
 
 test "nothing replaces an estimate, or goes before it" {
-  var tracker = tracker_of([], [2], [(0, 3)])
-  tracker.add_estimate(1, 6)
+  var tracker = tracker_of([], [2], "0:3 1~6")
   expect tracker.add(1, 6) fails OutOfOrder { tick: 1, last_tick: 1 }
   expect tracker.add_estimate(1, 6) fails OutOfOrder { tick: 1, last_tick: 1 }
   expect tracker.add_estimate(0, 1) fails OutOfOrder { tick: 0, last_tick: 1 }
@@ -47,7 +41,7 @@ test "nothing replaces an estimate, or goes before it" {
 }
 
 test "an estimate can't fill in a tick that was skipped, but can follow the last" {
-  var tracker = tracker_of([2], [3], [(0, 10), (3, 5)])
+  var tracker = tracker_of([2], [3], "0:10 3:5")
   expect tracker.add_estimate(1, 4) fails OutOfOrder { tick: 1, last_tick: 3 }
   tracker.add_estimate(4, -20)
   tracker.add(5, 4)
@@ -57,30 +51,24 @@ test "an estimate can't fill in a tick that was skipped, but can follow the last
 }
 
 test "a refused estimate doesn't break the run" {
-  var tracker = tracker_of([2], [], [(0, 3)])
+  var tracker = tracker_of([2], [], "0:3")
   expect tracker.add_estimate(0, 1) fails OutOfOrder { tick: 0, last_tick: 0 }
   tracker.add(1, 4)
-  expect answers_of(tracker) == answers_of(tracker_of([2], [], [(0, 3), (1, 4)]))
+  expect answers_of(tracker) == answers_of(tracker_of([2], [], "0:3 1:4"))
 }
 
 test "no stretch that includes an estimate or reaches across one sets a record" {
-  var tracker = tracker_of([1, 2, 3], [], [(0, 1), (1, 8)])
-  tracker.add_estimate(2, 100)
-  tracker.add(3, 7)
-  tracker.add(4, 3)
+  tracker = tracker_of([1, 2, 3], [], "0:1 1:8 2~100 3:7 4:3")
   expect tracker.best(1) == Stretch { first_tick: 1, last_tick: 1, total: 8 }
   expect tracker.best(2) == Stretch { first_tick: 3, last_tick: 4, total: 10 }
   expect tracker.best(3) is none
 }
 
 test "a join carries a backlog through estimates, and counts them, even after a restore" {
-  var tracker = tracker_of([2], [5], [(0, 9), (1, 9)]), later = Tracker.new([2], [5])
-  tracker.add_estimate(2, 7)
-  later.add_estimate(10, 8)
-  later.add(12, 6)
+  var tracker = tracker_of([2], [5], "0:9 1:9 2~7"), later = tracker_of([2], [5], "10~8 12:6")
   if each(true, false) {
-    tracker = Tracker.restore(tracker.save())
-    later = Tracker.restore(later.save())
+    tracker = restarted(tracker)
+    later = restarted(later)
   }
 
   tracker.join(later)

@@ -1,6 +1,6 @@
 // A program that doesn't catch a failure shows its text to the user, so the words are checked too.
 import sustained { RestoreError, Tracker }
-import ./streams { tracker_of }
+import ./trackers { tracker_of }
 
 fn text_of_failure<E: Shown>(call: fn() fails E) -> Text? {
   call() catch e { return "{e}" }
@@ -36,12 +36,12 @@ test "the first bad duration is reported, or else the first bad rate" {
 }
 
 test "a refused join's text gives the reason" {
-  var tracker = tracker_of([5], [], [(10, 1)])
+  var tracker = tracker_of([5], [], "10:1")
   expect text_of_failure(() => tracker.join(Tracker.new([4])))
     == "the trackers don't list the same durations and rates in the same order"
-  expect text_of_failure(() => tracker.join(tracker_of([5], [], [(10, 1)])))
+  expect text_of_failure(() => tracker.join(tracker_of([5], [], "10:1")))
     == "the later tracker's first tick isn't after the earlier one's last"
-  expect text_of_failure(() => tracker.join(tracker_of([5], [], [(11, 1)])))
+  expect text_of_failure(() => tracker.join(tracker_of([5], [], "11:1")))
     == "no tick is missing between the trackers, so stretches across them can't be known"
 }
 

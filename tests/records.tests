@@ -1,9 +1,9 @@
 import sustained { OutOfOrder, Record, Stretch, Tracker, UnlistedDuration }
-import ./streams { Reading, Steps, feed, readings_of }
+import ./streams { Reading, Steps, readings_of }
+import ./trackers { tracker_of }
 
 test "each duration has its own record, in the order listed" {
-  var tracker = Tracker.new([3, 1, 9, 3])
-  feed(edit tracker, [9, 0, 5, 6, 5, 1])
+  tracker = tracker_of([3, 1, 9, 3], [], "0:9 1:0 2:5 3:6 4:5 5:1")
   three = Stretch { first_tick: 2, last_tick: 4, total: 16 }
   expect tracker.records() == [
     Record { duration: 3, best: three },
@@ -14,21 +14,18 @@ test "each duration has its own record, in the order listed" {
 }
 
 test "a tie goes to the earliest stretch, even across a gap" {
-  var tracker = Tracker.new([2])
-  feed(edit tracker, [1, 3, 4, 3, none, 7, 0])
+  tracker = tracker_of([2], [], "0:1 1:3 2:4 3:3 5:7 6:0")
   expect tracker.best(2) == Stretch { first_tick: 1, last_tick: 2, total: 7 }
 }
 
 test "a window with a missing tick sets no record" {
-  var tracker = Tracker.new([2, 3])
-  feed(edit tracker, [1, 100, none, 100, 2])
+  tracker = tracker_of([2, 3], [], "0:1 1:100 3:100 4:2")
   expect tracker.best(2) == Stretch { first_tick: 3, last_tick: 4, total: 102 }
   expect tracker.best(3) is none
 }
 
 test "a record can be zero or negative" {
-  var tracker = Tracker.new([1, 2])
-  feed(edit tracker, [-5, -3, 0, -4])
+  tracker = tracker_of([1, 2], [], "0:-5 1:-3 2:0 3:-4")
   expect tracker.best(1) == Stretch { first_tick: 2, last_tick: 2, total: 0 }
   expect tracker.best(2) == Stretch { first_tick: 1, last_tick: 2, total: -3 }
 }

@@ -1,14 +1,13 @@
 import codec
 import sustained { Backlog, OutOfOrder, Stretch, Tracker }
-import ./streams { answers_of, counts, tracker_of }
+import ./streams { parse_readings }
+import ./trackers { answers_of, counts, feed, restarted, tracker_of }
 
-fn restarted(tracker: Tracker) -> Tracker { Tracker.restore(tracker.save()) }
-
-fn two_amounts() -> Tracker { tracker_of([1, 3], [4, 6, 9], [(0, 2), (1, 9)]) }
+fn two_amounts() -> Tracker { tracker_of([1, 3], [4, 6, 9], "0:2 1:9") }
 
 test "a stretch can span a save, and backlogs go on" {
   var tracker = restarted(two_amounts())
-  for (tick, amount) in [(2, 7), (3, 1), (4, 3), (6, 8)] { tracker.add(tick, amount) }
+  feed(edit tracker, parse_readings("2:7 3:1 4:3 6:8"))
   expect tracker.best(3) == Stretch { first_tick: 0, last_tick: 2, total: 18 }
   expect tracker.best(1) == Stretch { first_tick: 1, last_tick: 1, total: 9 }
   expect tracker.backlogs[0] == Backlog { rate: 4, current: 8, peak: 8, peak_tick: 2 }
@@ -17,7 +16,7 @@ test "a stretch can span a save, and backlogs go on" {
 }
 
 test "after a restore, ticks still have to rise, and an old record wins a tie" {
-  var tracker = restarted(tracker_of([2], [], [(0, 5), (1, 5)]))
+  var tracker = restarted(tracker_of([2], [], "0:5 1:5"))
   expect tracker.add(1, 9) fails OutOfOrder { tick: 1, last_tick: 1 }
   tracker.add(2, 5)
   tracker = restarted(tracker)
@@ -26,7 +25,7 @@ test "after a restore, ticks still have to rise, and an old record wins a tie" {
 }
 
 test "a tick far in the future shuts out the true ones, until an earlier save is restored" {
-  var tracker = tracker_of([2], [5], [(1800000000, 8)])
+  var tracker = tracker_of([2], [5], "1800000000:8")
   save = tracker.save()
   tracker.add(1800000001000, 1)
   expect tracker.missing_ticks() == 1798200000999
@@ -39,11 +38,12 @@ test "a tick far in the future shuts out the true ones, until an earlier save is
 }
 
 test "the lists come back in their order, with or without any amounts" {
+  low = Int.min_value()
   tracker = each(
     Tracker.new([]),
     Tracker.new([3, 1, Int.max_value(), 3], [9, 0, Int.max_value(), 9]),
-    tracker_of([], [], [(Int.min_value(), 1), (7, 1)]),
-    tracker_of([2, 1], [9, 0], [(Int.min_value(), Int.min_value()), (Int.min_value() + 1, 1)]),
+    tracker_of([], [], "{low}:1 7:1"),
+    tracker_of([2, 1], [9, 0], "{low}:{low} {low + 1}:1"),
   )
 
   expect answers_of(restarted(tracker)) == answers_of(tracker)
@@ -68,9 +68,9 @@ test "a save that's cut short, lengthened or has any one byte changed is refused
 }
 
 test "restored trackers join the same in either grouping" {
-  var a = restarted(tracker_of([2], [3], [(0, 6), (1, 6)]))
-  var b = restarted(tracker_of([2], [3], [(5, 1), (6, 1)]))
-  c = restarted(tracker_of([2], [3], [(9, 6), (10, 6)]))
+  var a = restarted(tracker_of([2], [3], "0:6 1:6"))
+  var b = restarted(tracker_of([2], [3], "5:1 6:1"))
+  c = restarted(tracker_of([2], [3], "9:6 10:6"))
   if each(true, false) {
     a.join(b)
     a.join(c)
@@ -87,8 +87,8 @@ test "restored trackers join the same in either grouping" {
 test "the largest amounts at the farthest ticks are joined and saved exactly" {
   low = Int.min_value()
   high = Int.max_value()
-  var joined = tracker_of([1], [0], [(low, high)])
-  joined.join(tracker_of([1], [0], [(high, high)]))
+  var joined = tracker_of([1], [0], "{low}:{high}")
+  joined.join(tracker_of([1], [0], "{high}:{high}"))
 
   tracker = restarted(joined)
   twice: i128 = 18446744073709551614
@@ -107,8 +107,7 @@ test "the largest estimates at the farthest ticks are saved exactly" {
 }
 
 test "a save that ends with an estimate lets no stretch reach across it" {
-  var tracker = tracker_of([2], [], [(0, 1), (1, 8)])
-  tracker.add_estimate(2, 50)
+  var tracker = tracker_of([2], [], "0:1 1:8 2~50")
   tracker = restarted(tracker)
   tracker.add(3, 9)
   expect tracker.best(2) == Stretch { first_tick: 0, last_tick: 1, total: 9 }
@@ -125,13 +124,12 @@ const format_1: List<Text> = [
 
 test "a save in the first format opens, and carries on" {
   high = Int.max_value()
-  amounts = [(-4, high), (-3, high), (-2, Int.min_value()), (7, 300), (8, -2)]
   var opened = Tracker.restore(codec.from_hex(format_1.join("")) else panic("it's hex"))
-  var fed = tracker_of([3, 1, 100], [5, 0], amounts)
+  var fed = tracker_of([3, 1, 100], [5, 0], "-4:{high} -3:{high} -2:{Int.min_value()} 7:300 8:-2")
   expect answers_of(opened) == answers_of(fed)
 
   // Joining it on reads its surges, and adding to it reads its history.
-  var earlier = tracker_of([3, 1, 100], [5, 0], [(-9, 50)])
+  var earlier = tracker_of([3, 1, 100], [5, 0], "-9:50")
   earlier.join(opened)
   expect earlier.backlogs[0].peak == i128(high) * 2 + 35 and earlier.backlogs[0].peak_tick == -3
 
@@ -166,7 +164,7 @@ const saved_again: List<Text> = [
 
 test "a save in format 1 is saved again just as a new tracker of its amounts is" {
   opened = Tracker.restore(codec.from_hex(before_estimates.join("")) else panic("it's hex"))
-  expect opened.save() == tracker_of([2], [3], [(0, 6), (1, 6), (4, 1)]).save()
+  expect opened.save() == tracker_of([2], [3], "0:6 1:6 4:1").save()
   expect codec.hex(opened.save()) == saved_again.join("")
 }
 
@@ -179,9 +177,7 @@ const format_2: List<Text> = [
 
 test "a save in the second format opens, and carries on" {
   var opened = Tracker.restore(codec.from_hex(format_2.join("")) else panic("it's hex"))
-  var fed = Tracker.new([3, 1], [5, 0])
-  for tick in [-4, -3] { fed.add_estimate(tick, Int.max_value()) }
-  for (tick, amount) in [(7, 300), (8, -2)] { fed.add(tick, amount) }
+  fed = tracker_of([3, 1], [5, 0], "-4~{Int.max_value()} -3~{Int.max_value()} 7:300 8:-2")
   expect answers_of(opened) == answers_of(fed)
 
   opened.add(9, 1)
@@ -191,8 +187,8 @@ test "a save in the second format opens, and carries on" {
 
 test "an old save that ends with a measured amount takes no join on the very next tick" {
   (hex, later) = each(
-    (before_estimates.join(""), tracker_of([2], [3], [(5, 1)])),
-    (format_2.join(""), tracker_of([3, 1], [5, 0], [(9, 1)])),
+    (before_estimates.join(""), tracker_of([2], [3], "5:1")),
+    (format_2.join(""), tracker_of([3, 1], [5, 0], "9:1")),
   )
 
   var opened = Tracker.restore(codec.from_hex(hex) else panic("it's hex"))
@@ -206,16 +202,14 @@ const ends_with_estimate: List<Text> = [
 ]
 
 test "a save's bytes are as they were, so the release before can read them" {
-  var tracker = tracker_of([2], [3], [(0, 6)])
-  tracker.add_estimate(1, 6)
+  tracker = tracker_of([2], [3], "0:6 1~6")
   expect codec.hex(tracker.save()) == ends_with_estimate.join("")
 }
 
 test "an old save that ends with an estimate joins on the very next tick, in either grouping" {
   var a = Tracker.restore(codec.from_hex(ends_with_estimate.join("")) else panic("it's hex"))
-  var b = tracker_of([2], [3], [(2, 6), (3, 6)])
-  b.add_estimate(4, 0)
-  c = tracker_of([2], [3], [(5, 7), (6, 5)])
+  var b = tracker_of([2], [3], "2:6 3:6 4~0")
+  c = tracker_of([2], [3], "5:7 6:5")
   if each(true, false) {
     a.join(b)
     a.join(c)

@@ -1,12 +1,11 @@
 // Joins in which the later tracker's first tick is the very next after the earlier's last.
 import sustained { Backlog, Stretch, Tracker }
-import ./streams { answers_of, counts, tracker_of }
+import ./streams { Reading }
+import ./trackers { answers_of, counts, feed, restarted, tracker_of }
 
 test "the two sides of an outage join once it's been estimated" {
-  var tracker = tracker_of([1, 2], [5, 8, 10], [(0, 10), (1, 10)])
-  tracker.add_estimate(2, 9)
-  tracker.add_estimate(3, 9)
-  tracker.join(tracker_of([1, 2], [5, 8, 10], [(4, 10)]))
+  var tracker = tracker_of([1, 2], [5, 8, 10], "0:10 1:10 2~9 3~9")
+  tracker.join(tracker_of([1, 2], [5, 8, 10], "4:10"))
   expect tracker.backlogs.map(backlog => backlog.peak) == [23, 8, 0]
   expect tracker.backlogs.map(backlog => backlog.peak_tick) == [4, 4, none]
   expect tracker.recommend(7) == 10
@@ -16,10 +15,9 @@ test "the two sides of an outage join once it's been estimated" {
 }
 
 test "a restored tracker joins after its estimate, and the later one's run goes on" {
-  var earlier = tracker_of([2, 3], [5], [(0, 9), (1, 9)])
-  earlier.add_estimate(2, 50)
-  var tracker = Tracker.restore(earlier.save())
-  tracker.join(Tracker.restore(tracker_of([2, 3], [5], [(3, 8), (4, 11)]).save()))
+  earlier = tracker_of([2, 3], [5], "0:9 1:9 2~50")
+  var tracker = restarted(earlier)
+  tracker.join(restarted(tracker_of([2, 3], [5], "3:8 4:11")))
   expect tracker.best(2) == Stretch { first_tick: 3, last_tick: 4, total: 19 }
   expect tracker.best(3) is none
   expect tracker.backlogs == [Backlog { rate: 5, current: 62, peak: 62, peak_tick: 4 }]
@@ -30,21 +28,20 @@ test "a restored tracker joins after its estimate, and the later one's run goes 
 }
 
 test "a join can't overlap an estimate, but can follow it with another" {
-  var tracker = tracker_of([2], [5], [(0, 9), (1, 9)]), next = Tracker.new([2], [5])
-  tracker.add_estimate(2, 7)
-  next.add_estimate(3, 1)
-  expect tracker.join(tracker_of([2], [5], [(2, 1)])) fails :not_later
+  var tracker = tracker_of([2], [5], "0:9 1:9 2~7")
+  expect tracker.join(tracker_of([2], [5], "2:1")) fails :not_later
   expect counts(tracker) == (1, 1)
 
-  tracker.join(next)
+  tracker.join(tracker_of([2], [5], "3~1"))
   expect tracker.backlogs == [Backlog { rate: 5, current: 6, peak: 10, peak_tick: 2 }]
   expect tracker.best(2) == Stretch { first_tick: 0, last_tick: 1, total: 18 }
   expect counts(tracker) == (2, 2)
 }
 
 test "whole days join if no duration is listed" {
-  var tracker = tracker_of([], [5, 6], List.filled_by(1440, at => (at, 6)))
-  later = tracker_of([], [5, 6], List.filled_by(1440, at => (1440 + at, 6)))
+  var tracker = Tracker.new([], [5, 6]), later = copy tracker
+  feed(edit tracker, List.filled_by(1440, at => Reading { tick: at, amount: 6 }))
+  feed(edit later, List.filled_by(1440, at => Reading { tick: 1440 + at, amount: 6 }))
   expect tracker.recommend(2000) == 5 and later.recommend(2000) == 5
 
   tracker.join(later)
@@ -53,8 +50,8 @@ test "whole days join if no duration is listed" {
 }
 
 test "trackers that meet join if every duration is one tick, and the earlier wins a tie" {
-  var tracker = tracker_of([1, 1], [3], [(0, 7)])
-  tracker.join(tracker_of([1, 1], [3], [(1, 7), (2, 2)]))
+  var tracker = tracker_of([1, 1], [3], "0:7")
+  tracker.join(tracker_of([1, 1], [3], "1:7 2:2"))
   first = Stretch { first_tick: 0, last_tick: 0, total: 7 }
   expect tracker.records().map(record => record.best) == [first, first]
   expect tracker.backlogs == [Backlog { rate: 3, current: 7, peak: 8, peak_tick: 1 }]
@@ -66,10 +63,8 @@ test "trackers that meet join if every duration is one tick, and the earlier win
 
 test "a join right after a measured tick is refused if any duration is longer than one tick" {
   durations: List<Int> = each([1, 2], [1000])
-  var tracker = Tracker.new(durations, [5]), later = copy tracker
-  tracker.add_estimate(0, 4)
-  tracker.add(1, 9)
-  if each(true, false) { later.add(2, 1) } else { later.add_estimate(2, 1) }
+  var tracker = tracker_of(durations, [5], "0~4 1:9")
+  later = tracker_of(durations, [5], each("2:1", "2~1"))
 
   before = (answers_of(tracker), answers_of(later))
   expect tracker.join(later) fails :no_gap
@@ -78,8 +73,8 @@ test "a join right after a measured tick is refused if any duration is longer th
 
 test "the largest amounts at the last two ticks join exactly" {
   high = Int.max_value()
-  var tracker = tracker_of([], [0], [(high - 1, high)])
-  tracker.join(tracker_of([], [0], [(high, high)]))
+  var tracker = tracker_of([], [0], "{high - 1}:{high}")
+  tracker.join(tracker_of([], [0], "{high}:{high}"))
   twice: i128 = 18446744073709551614
   expect tracker.backlogs == [Backlog { rate: 0, current: twice, peak: twice, peak_tick: high }]
   expect tracker.missing_ticks() == 0

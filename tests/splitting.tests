@@ -1,6 +1,7 @@
 // Splits a stream among trackers, and compares the result with one tracker that was fed all of it.
 import sustained { Tracker }
-import ./streams { Small, answers_of }
+import ./streams { Reading, Small }
+import ./trackers { answers_of, feed, restarted }
 
 type Short = Int where 1 <= it <= 5
 type Few = Int where 0 <= it <= 2
@@ -23,10 +24,6 @@ type Steps = List<Step> where it.size <= 40
 
 // `whole` is given every amount from `tracker`'s first on, and is never saved or joined.
 type Piece { tracker: Tracker, whole: Tracker }
-
-fn give(edit tracker: Tracker, tick: Int, amount: Int, is_estimate: Bool) {
-  if is_estimate { tracker.add_estimate(tick, amount) } else { tracker.add(tick, amount) }
-}
 
 // Whether a stretch of a listed duration could hold both the earlier's last tick and the next.
 fn could_cross(earlier: Tracker, later: Tracker, measured: Set<Int>) -> Bool {
@@ -65,7 +62,7 @@ fn split_and_join(durations: [Int], rates: [Slow], steps: [Step]) {
       :small_estimate(amount) => amounts = [amount]
       :large_estimate(amount) => amounts = [amount]
       :skip => tick += 1
-      :restart => for edit piece in pieces { piece.tracker = Tracker.restore(piece.tracker.save()) }
+      :restart => for edit piece in pieces { piece.tracker = restarted(piece.tracker) }
       :begin_another => {
         pieces.push(Piece { tracker: empty, whole: empty })
         tick += 1
@@ -76,9 +73,10 @@ fn split_and_join(durations: [Int], rates: [Slow], steps: [Step]) {
 
     is_estimate = step is :small_estimate(_) | :large_estimate(_)
     for amount in amounts {
-      for edit piece in pieces { give(edit piece.whole, tick, amount, is_estimate) }
+      reading = Reading { tick, amount, is_estimate }
+      for edit piece in pieces { feed(edit piece.whole, [reading]) }
       edit newest = pieces[pieces.size - 1]
-      give(edit newest.tracker, tick, amount, is_estimate)
+      feed(edit newest.tracker, [reading])
       expect answers_of(newest.tracker) == answers_of(newest.whole)
       if not is_estimate { measured.add(tick) }
       tick += 1

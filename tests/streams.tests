@@ -1,46 +1,22 @@
 // Streams for the other tests to feed to a tracker.
-import sustained { Backlog, Record, Tracker }
 
-pub data Reading { tick: Int, amount: Int }
+pub data Reading { tick: Int, amount: Int, is_estimate: Bool = false }
 
-// Adds the amounts at ticks 0, 1, 2 and so on. A none is a missing tick.
-pub fn feed(edit tracker: Tracker, amounts: [Int?]) {
-  for tick, known in amounts {
-    if known is some(amount) { tracker.add(tick, amount) }
-  }
+// An ordinary amount is written as tick:amount, and an estimate as tick~amount.
+pub fn parse_readings(stream: Str) -> List<Reading> {
+  stream.words().map(word => {
+    is_estimate = word.has('~')
+    (tick, amount) = word.cut(if is_estimate { '~' } else { ':' })
+    Reading {
+      tick: tick.to_int() else panic("a reading begins with its tick"),
+      amount: amount?.to_int() else panic("a reading ends with its amount"),
+      is_estimate,
+    }
+  })
 }
 
-// Returns a tracker that's been given each `(tick, amount)`.
-pub fn tracker_of(durations: [Int], rates: [Int], amounts: [(Int, Int)]) -> Tracker {
-  var tracker = Tracker.new(durations, rates)
-  for (tick, amount) in amounts { tracker.add(tick, amount) }
-  tracker
-}
-
-// All that a tracker tells its caller. `best` and `recommend` only read these.
-pub data Answers {
-  records: List<Record>,
-  backlogs: List<Backlog>,
-  first_tick: Int?,
-  last_tick: Int?,
-  missing_ticks: i128,
-  estimated_ticks: i128,
-}
-
-pub fn answers_of(tracker: Tracker) -> Answers {
-  Answers {
-    records: tracker.records(),
-    backlogs: tracker.backlogs,
-    first_tick: tracker.first_tick,
-    last_tick: tracker.last_tick,
-    missing_ticks: tracker.missing_ticks(),
-    estimated_ticks: tracker.estimated_ticks(),
-  }
-}
-
-pub fn counts(tracker: Tracker) -> (i128, i128) {
-  (tracker.missing_ticks(), tracker.estimated_ticks())
-}
+expect parse_readings("-1:9 4~-20")
+  == [Reading { tick: -1, amount: 9 }, Reading { tick: 4, amount: -20, is_estimate: true }]
 
 // Small amounts make ties common, and the others try the whole range.
 pub type Small = Int where -2 <= it <= 6
