@@ -1,5 +1,5 @@
 import sustained { Backlog, OutOfOrder, Tracker }
-import ./streams { Reading, Steps, readings_of }
+import ./streams { PlainSteps, Reading, SlowRate, readings_of }
 import ./trackers { feed, tracker_of }
 
 test "each rate has its own backlog, whose peak is dated by when it was first reached" {
@@ -76,9 +76,10 @@ fn plain_allowance(readings: [Reading], rate: Int) -> i128 {
   most
 }
 
-type Slow = Int where 0 <= it <= 7
-
-test "allowances and advice match a search of every span" (listed: [Slow; 4], steps: Steps) {
+test "allowances and advice match a search of every span" (
+  listed: [SlowRate; 4],
+  steps: PlainSteps,
+) {
   rates: List<Int> = listed.map(rate => Int(rate))
   readings = readings_of(0, steps)
   var tracker = Tracker.new([], rates)

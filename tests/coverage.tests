@@ -1,5 +1,5 @@
 import sustained { OutOfOrder, Tracker }
-import ./streams { Steps, readings_of }
+import ./streams { PlainSteps, readings_of }
 import ./trackers { feed, tracker_of }
 
 test "an empty tracker has no first tick, and none missing" {
@@ -25,7 +25,7 @@ test "more missing ticks than an Int holds are counted exactly" {
   expect tracker.missing_ticks() == 18446744073709551614
 }
 
-test "coverage matches a look at every tick" (start: i8, steps: Steps) {
+test "coverage matches a look at every tick" (start: i8, steps: PlainSteps) {
   readings = readings_of(start, steps)
   var tracker = Tracker.new([2], [3])
   feed(edit tracker, readings)

@@ -1,5 +1,5 @@
 import sustained { Backlog, OutOfOrder, Stretch, Tracker }
-import ./streams { Steps, readings_of }
+import ./streams { PlainSteps, readings_of }
 import ./trackers { answers_of, counts, restarted, tracker_of }
 
 expect counts(Tracker.new([2], [3])) == (0, 0)
@@ -80,7 +80,7 @@ test "a join carries a backlog through estimates, and counts them, even after a 
 // The other tests compare trackers that have no estimates with plain searches.
 test "backlogs take an estimate as an amount, and records and coverage as a missing tick" (
   start: i8,
-  steps: Steps,
+  steps: PlainSteps,
   is_estimated: [Bool; 16],
 ) {
   var tracker = Tracker.new([1, 2, 5], [0, 2, 5])

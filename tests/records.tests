@@ -1,5 +1,5 @@
 import sustained { OutOfOrder, Record, Stretch, Tracker, UnlistedDuration }
-import ./streams { Reading, Steps, readings_of }
+import ./streams { PlainSteps, Reading, ShortDuration, readings_of }
 import ./trackers { tracker_of }
 
 test "each duration has its own record, in the order listed" {
@@ -82,9 +82,11 @@ fn plain_best(readings: [Reading], duration: Int) -> Stretch? {
   stretches.sorted_by(stretch => (-stretch.total, stretch.first_tick)).first()
 }
 
-type Short = Int where 1 <= it <= 8
-
-test "records match a search of the whole stream" (listed: [Short; 3], start: i8, steps: Steps) {
+test "records match a search of the whole stream" (
+  listed: [ShortDuration; 3],
+  start: i8,
+  steps: PlainSteps,
+) {
   durations: List<Int> = listed.map(duration => Int(duration))
   readings = readings_of(start, steps)
   var tracker = Tracker.new(durations)

@@ -1,26 +1,9 @@
 // Splits a stream among trackers, and compares the result with one tracker that was fed all of it.
 import sustained { Tracker }
-import ./streams { Reading, Small }
+import ./streams { ShorterDuration, SlowerRate, Step, Steps, take_step }
 import ./trackers { answers_of, feed, restarted }
 
-type Short = Int where 1 <= it <= 5
 type Few = Int where 0 <= it <= 2
-type Slow = Int where 0 <= it <= 5
-
-// The trackers are kept in a stack, so joins are grouped in every way.
-type Step =
-  | burst(Small, Small, Small)
-  | small(Small)
-  | large(Int)
-  | small_estimate(Small)
-  | large_estimate(Int)
-  | skip
-  | restart
-  | begin_another
-  | begin_on_next_tick
-  | join
-
-type Steps = List<Step> where it.size <= 40
 
 // `whole` is given every amount from `tracker`'s first on, and is never saved or joined.
 type Piece { tracker: Tracker, whole: Tracker }
@@ -49,37 +32,25 @@ fn join_last_two(edit pieces: List<Piece>, measured: Set<Int>) {
   }
 }
 
-fn split_and_join(durations: [Int], rates: [Slow], steps: [Step]) {
+// The trackers are kept in a stack, so joins are grouped in every way.
+fn split_and_join(durations: [Int], rates: [SlowerRate], steps: [Step]) {
   empty = Tracker.new(durations, rates.map(rate => Int(rate)))
   var pieces: List<Piece> = [Piece { tracker: empty, whole: empty }], tick = -20
   var measured = Set<Int>()
   for step in steps {
-    var amounts = List<Int>()
     match step {
-      :burst(a, b, c) => amounts = [a, b, c]
-      :small(amount) => amounts = [amount]
-      :large(amount) => amounts = [amount]
-      :small_estimate(amount) => amounts = [amount]
-      :large_estimate(amount) => amounts = [amount]
-      :skip => tick += 1
       :restart => for edit piece in pieces { piece.tracker = restarted(piece.tracker) }
-      :begin_another => {
-        pieces.push(Piece { tracker: empty, whole: empty })
-        tick += 1
-      }
-      :begin_on_next_tick => pieces.push(Piece { tracker: empty, whole: empty })
+      :begin_another | :begin_on_next_tick => pieces.push(Piece { tracker: empty, whole: empty })
       :join => if pieces.size > 1 { join_last_two(edit pieces, measured) }
+      else => {}
     }
 
-    is_estimate = step is :small_estimate(_) | :large_estimate(_)
-    for amount in amounts {
-      reading = Reading { tick, amount, is_estimate }
+    for reading in take_step(edit tick, step) {
       for edit piece in pieces { feed(edit piece.whole, [reading]) }
       edit newest = pieces[pieces.size - 1]
       feed(edit newest.tracker, [reading])
       expect answers_of(newest.tracker) == answers_of(newest.whole)
-      if not is_estimate { measured.add(tick) }
-      tick += 1
+      if not reading.is_estimate { measured.add(reading.tick) }
     }
   }
 
@@ -87,8 +58,8 @@ fn split_and_join(durations: [Int], rates: [Slow], steps: [Step]) {
 }
 
 test "however a stream is split, the answers are one tracker's" (
-  durations: [Short; 2],
-  rates: [Slow; 3],
+  durations: [ShorterDuration; 2],
+  rates: [SlowerRate; 3],
   steps: Steps,
 ) {
   split_and_join(durations.map(duration => Int(duration)), rates, steps)
@@ -96,7 +67,7 @@ test "however a stream is split, the answers are one tracker's" (
 
 test "with no duration over one tick, a stream can be split anywhere" (
   listed: Few,
-  rates: [Slow; 3],
+  rates: [SlowerRate; 3],
   steps: Steps,
 ) {
   split_and_join(List.filled(listed, 1), rates, steps)
