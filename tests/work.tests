@@ -6,48 +6,52 @@ fn steps_so_far() -> Int {
   runtime.read(:test_steps) else panic("a test counts its steps")
 }
 
-// Fills a tracker's history, skips some ticks, and returns the steps that the next `add` takes.
-fn steps_to_add(duration: Int, skipped: Int) -> Int {
-  var tracker = Tracker.new([duration], [3])
-  for tick in 0..duration { tracker.add(tick, 1) }
-
-  before = steps_so_far()
-  tracker.add(duration + skipped, 9)
-  steps_so_far() - before
-}
-
-test "a long duration makes an add no slower" {
-  expect 0 < steps_to_add(2000, skipped: 0) <= steps_to_add(2, skipped: 0)
-}
-
-test "a long gap makes an add no slower, however much history it drops" {
-  expect 0
-    < steps_to_add(each(2, 2000), skipped: each(1000, 1 << 60))
-    <= steps_to_add(2, skipped: 1)
-}
-
-// Adds some ticks, and returns the steps that the next `add` takes.
-fn steps_after(ticks: Int, durations: [Int], rates: [Int]) -> Int {
+// Adds some ticks, skips some more, and returns the steps that the next amount or estimate takes.
+fn steps_to_add(
+  ticks: Int,
+  durations: [Int],
+  rates: [Int],
+  skipped: Int = 0,
+  is_estimate: Bool = false,
+) -> Int {
   var tracker = Tracker.new(durations, rates)
   for tick in 0..ticks { tracker.add(tick, 1) }
 
+  next = ticks + skipped
   before = steps_so_far()
-  tracker.add(ticks, 9)
+  if is_estimate { tracker.add_estimate(next, 9) } else { tracker.add(next, 9) }
   steps_so_far() - before
 }
 
 fn one_to(last: Int) -> List<Int> { List.filled_by(last, at => at + 1) }
 
+test "a long duration makes an add no slower" {
+  expect 0 < steps_to_add(2000, [2000], [3]) <= steps_to_add(2, [2], [3])
+}
+
+test "a long gap makes an add no slower, however much history it drops" {
+  held = each(2, 2000)
+  expect 0
+    < steps_to_add(held, [held], [3], skipped: each(1000, 1 << 60))
+    <= steps_to_add(2, [2], [3], skipped: 1)
+}
+
+test "an estimate is no slower, however much history it drops" {
+  expect 0
+    < steps_to_add(2000, [2000], [3], is_estimate: true)
+    <= steps_to_add(2, [2], [3], is_estimate: true)
+}
+
 test "an add is no slower when history is nearly full than when it's nearly empty" {
-  expect 0 < steps_after(2000, [2002], [3]) <= steps_after(3, [2002], [3])
+  expect 0 < steps_to_add(2000, [2002], [3]) <= steps_to_add(3, [2002], [3])
 }
 
 test "ten times the durations take at most ten times the work" {
-  expect 0 < steps_after(200, one_to(100), []) <= 10 * steps_after(200, one_to(10), [])
+  expect 0 < steps_to_add(200, one_to(100), []) <= 10 * steps_to_add(200, one_to(10), [])
 }
 
 test "ten times the rates take at most ten times the work" {
-  expect 0 < steps_after(200, [], one_to(100)) <= 10 * steps_after(200, [], one_to(10))
+  expect 0 < steps_to_add(200, [], one_to(100)) <= 10 * steps_to_add(200, [], one_to(10))
 }
 
 // Returns the steps that it takes to save a tracker of these ticks, restore it and join it on.
@@ -71,17 +75,4 @@ test "ten times the history or the lists take about ten times that work at most"
   expect steps_to_put_together(2000, [2000], []) <= 11 * steps_to_put_together(200, [200], [])
   expect steps_to_put_together(3, one_to(500), []) <= 11 * steps_to_put_together(3, one_to(50), [])
   expect steps_to_put_together(3, [], one_to(500)) <= 11 * steps_to_put_together(3, [], one_to(50))
-}
-
-fn steps_to_estimate(duration: Int) -> Int {
-  var tracker = Tracker.new([duration], [3])
-  for tick in 0..duration { tracker.add(tick, 1) }
-
-  before = steps_so_far()
-  tracker.add_estimate(duration, 9)
-  steps_so_far() - before
-}
-
-test "an estimate is no slower, however much history it drops" {
-  expect 0 < steps_to_estimate(2000) <= steps_to_estimate(2)
 }
