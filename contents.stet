@@ -1,5 +1,5 @@
 // What a save holds. Later releases have to read it, so saved/ records these types' layout, and
-// tests/saving.tests has a save that was written by each format.
+// tests/old_saves.tests has a save that was written by each format.
 
 must not panic
 
@@ -8,7 +8,7 @@ import ./queues { Queue }
 import ./records { Record }
 import ./tally { Count, Tally }
 
-// `amounts` is the history, oldest first. Its last amount is `last_tick`'s. The first format has no
+// `amounts` is the history, oldest first. Its last amount is `last_tick`'s. Format 1 has no
 // `estimates`.
 pub data Contents {
   records: List<Record>,

@@ -1,5 +1,5 @@
-import codec
 import sustained { Backlog, OutOfOrder, Stretch, Tracker }
+import ./old_saves
 import ./streams { parse_readings }
 import ./trackers { answers_of, counts, feed, restarted, tracker_of }
 
@@ -113,101 +113,18 @@ test "a save that ends with an estimate lets no stretch reach across it" {
   expect tracker.best(2) == Stretch { first_tick: 0, last_tick: 1, total: 9 }
 }
 
-// Users have saves like these. Never change them, and add another for each new format.
-const format_1: List<Text> = [
-  "5355535441494e440000000100000000000000d786ed44997ddf8fb692bea0d5a1ed022c01feff822d9645e462",
-  "001f28010000000000800508a3023814add283df8f2d96d5a1211ffeffffffffffff7f230383df8f2d96d5a123",
-  "1fffffffffffffff7f2301e01864a202eaa2a9c882f26bff6e2262001ff4ffffffffffffff844c2a0d2ce432bf",
-  "622262001ff4ffffffffffffff0562001f0f0100000000008082f26bff6e2262001ffeffffffffffffff844c2a",
-  "0d2ce432bf622262001ffeffffffffffffff0062001f280100000000008023a0535387",
-]
-
-test "a save in the first format opens, and carries on" {
-  high = Int.max_value()
-  var opened = Tracker.restore(codec.from_hex(format_1.join("")) else panic("it's hex"))
-  var fed = tracker_of([3, 1, 100], [5, 0], "-4:{high} -3:{high} -2:{Int.min_value()} 7:300 8:-2")
-  expect answers_of(opened) == answers_of(fed)
-
-  // Joining it on reads its surges, and adding to it reads its history.
-  var earlier = tracker_of([3, 1, 100], [5, 0], "-9:50")
-  earlier.join(opened)
-  expect earlier.backlogs[0].peak == i128(high) * 2 + 35 and earlier.backlogs[0].peak_tick == -3
-
-  opened.add(9, high)
-  fed.add(9, high)
-  expect answers_of(opened) == answers_of(fed)
-  expect opened.best(3) == Stretch { first_tick: 7, last_tick: 9, total: i128(high) + 298 }
-}
-
-// The last release without estimates made this, of duration 2, rate 3, and 0:6, 1:6 and 4:1.
-const before_estimates: List<Text> = [
-  "5355535441494e4400000001000000000000005b86ed44997ddf8fb692bea0d5a14101822d9645e40d0304a102",
-  "3814add283df8f2d96d5a1010c0002a102eaa2a9c882f26bff6e0106844c2a0d2ce432bf6201060304001419cf",
-  "58",
-]
-
-test "a save in the first format has no estimates, and can be given some" {
-  var opened = Tracker.restore(codec.from_hex(before_estimates.join("")) else panic("it's hex"))
-  expect opened.missing_ticks() == 2 and opened.estimated_ticks() == 0
-
-  opened.add_estimate(6, 9)
-  expect opened.backlogs == [Backlog { rate: 3, current: 10, peak: 10, peak_tick: 6 }]
-  expect opened.missing_ticks() == 4 and opened.estimated_ticks() == 1
-}
-
-// This is `before_estimates` in format 2.
-const saved_again: List<Text> = [
-  "5355535441494e4400000002000000000000005e87ed44805f997ddf8fb692bea0d5a1410100822d9645e40d03",
-  "04a1023814add283df8f2d96d5a1010c0002a102eaa2a9c882f26bff6e0106844c2a0d2ce432bf620106030400",
-  "76afe615",
-]
-
-test "a save in format 1 is saved again just as a new tracker of its amounts is" {
-  opened = Tracker.restore(codec.from_hex(before_estimates.join("")) else panic("it's hex"))
-  expect opened.save() == tracker_of([2], [3], "0:6 1:6 4:1").save()
-  expect codec.hex(opened.save()) == saved_again.join("")
-}
-
-const format_2: List<Text> = [
-  "5355535441494e4400000002000000000000009687ed44805f997ddf8fb692bea0d5a1ed022c01feff02822d96",
-  "45e462011928010408a2023814add2e00383df8f2d96d5a107192c010701a202eaa2a9c882f26bff6e07620119",
-  "1b01844c2a0d2ce432bf62076201191b0105620119140182f26bff6e076201192a01844c2a0d2ce432bf620762",
-  "01192a0100620119280123a608accf",
-]
-
-test "a save in the second format opens, and carries on" {
-  var opened = Tracker.restore(codec.from_hex(format_2.join("")) else panic("it's hex"))
-  fed = tracker_of([3, 1], [5, 0], "-4~{Int.max_value()} -3~{Int.max_value()} 7:300 8:-2")
-  expect answers_of(opened) == answers_of(fed)
-
-  opened.add(9, 1)
-  expect opened.best(3) == Stretch { first_tick: 7, last_tick: 9, total: 299 }
-  expect opened.missing_ticks() == 11 and opened.estimated_ticks() == 2
-}
-
 test "an old save that ends with a measured amount takes no join on the very next tick" {
-  (hex, later) = each(
-    (before_estimates.join(""), tracker_of([2], [3], "5:1")),
-    (format_2.join(""), tracker_of([3, 1], [5, 0], "9:1")),
+  (save, later) = each(
+    (old_saves.before_estimates, tracker_of([2], [3], "5:1")),
+    (old_saves.format_2, tracker_of([3, 1], [5, 0], "9:1")),
   )
 
-  var opened = Tracker.restore(codec.from_hex(hex) else panic("it's hex"))
+  var opened = Tracker.restore(save)
   expect opened.join(later) fails :no_gap
 }
 
-// This is in the second format, of duration 2, rate 3, 6 at tick 0 and an estimate of 6 at tick 1.
-const ends_with_estimate: List<Text> = [
-  "5355535441494e4400000002000000000000005487ed44805f997ddf8fb692bea0d5a14001822d9645e40c0201",
-  "a1023814add2e002a102eaa2a9c882f26bff6e0106844c2a0d2ce432bf6201060306007b934f71",
-]
-
-test "a save's bytes are as they were, so the release before can read them" {
-  tracker = tracker_of([2], [3], "0:6 1~6")
-  expect codec.hex(tracker.save()) == ends_with_estimate.join("")
-}
-
 test "an old save that ends with an estimate joins on the very next tick, in either grouping" {
-  var a = Tracker.restore(codec.from_hex(ends_with_estimate.join("")) else panic("it's hex"))
+  var a = Tracker.restore(old_saves.ends_with_estimate)
   var b = tracker_of([2], [3], "2:6 3:6 4~0")
   c = tracker_of([2], [3], "5:7 6:5")
   if each(true, false) {
