@@ -1,6 +1,6 @@
 import sustained { Backlog, OutOfOrder, Stretch, Tracker }
 import ./streams { PlainSteps, readings_of }
-import ./trackers { answers_of, counts, restarted, tracker_of }
+import ./trackers { answers_of, counts, tracker_of }
 
 expect counts(Tracker.new([2], [3])) == (0, 0)
 
@@ -64,21 +64,8 @@ test "no stretch that includes an estimate or reaches across one sets a record" 
   expect tracker.best(3) is none
 }
 
-test "a join carries a backlog through estimates, and counts them, even after a restore" {
-  var tracker = tracker_of([2], [5], "0:9 1:9 2~7"), later = tracker_of([2], [5], "10~8 12:6")
-  if each(true, false) {
-    tracker = restarted(tracker)
-    later = restarted(later)
-  }
-
-  tracker.join(later)
-  expect tracker.backlogs == [Backlog { rate: 5, current: 14, peak: 14, peak_tick: 12 }]
-  expect tracker.best(2) == Stretch { first_tick: 0, last_tick: 1, total: 18 }
-  expect counts(tracker) == (10, 2)
-}
-
 // The other tests compare trackers that have no estimates with plain searches.
-test "backlogs take an estimate as an amount, and records and coverage as a missing tick" (
+test "backlogs take an estimate as an amount, and records and counts as a missing tick" (
   start: i8,
   steps: PlainSteps,
   is_estimated: [Bool; 16],

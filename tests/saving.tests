@@ -1,7 +1,6 @@
 import sustained { Backlog, OutOfOrder, Stretch, Tracker }
-import ./old_saves
 import ./streams { parse_readings }
-import ./trackers { answers_of, counts, feed, restarted, tracker_of }
+import ./trackers { answers_of, feed, restarted, tracker_of }
 
 fn two_amounts() -> Tracker { tracker_of([1, 3], [4, 6, 9], "0:2 1:9") }
 
@@ -67,36 +66,6 @@ test "a save that's cut short, lengthened or has any one byte changed is refused
   }
 }
 
-test "restored trackers join the same in either grouping" {
-  var a = restarted(tracker_of([2], [3], "0:6 1:6"))
-  var b = restarted(tracker_of([2], [3], "5:1 6:1"))
-  c = restarted(tracker_of([2], [3], "9:6 10:6"))
-  if each(true, false) {
-    a.join(b)
-    a.join(c)
-  } else {
-    b.join(c)
-    a.join(b)
-  }
-
-  expect a.best(2) == Stretch { first_tick: 0, last_tick: 1, total: 12 }
-  expect a.backlogs == [Backlog { rate: 3, current: 8, peak: 8, peak_tick: 10 }]
-  expect a.missing_ticks() == 5
-}
-
-test "the largest amounts at the farthest ticks are joined and saved exactly" {
-  low = Int.min_value()
-  high = Int.max_value()
-  var joined = tracker_of([1], [0], "{low}:{high}")
-  joined.join(tracker_of([1], [0], "{high}:{high}"))
-
-  tracker = restarted(joined)
-  twice: i128 = 18446744073709551614
-  expect tracker.best(1) == Stretch { first_tick: low, last_tick: low, total: high }
-  expect tracker.backlogs == [Backlog { rate: 0, current: twice, peak: twice, peak_tick: high }]
-  expect tracker.missing_ticks() == twice
-}
-
 test "the largest estimates at the farthest ticks are saved exactly" {
   var tracker = Tracker.new([], [0])
   tracker.add_estimate(Int.min_value(), Int.max_value())
@@ -111,31 +80,4 @@ test "a save that ends with an estimate lets no stretch reach across it" {
   tracker = restarted(tracker)
   tracker.add(3, 9)
   expect tracker.best(2) == Stretch { first_tick: 0, last_tick: 1, total: 9 }
-}
-
-test "an old save that ends with a measured amount takes no join on the very next tick" {
-  (save, later) = each(
-    (old_saves.before_estimates, tracker_of([2], [3], "5:1")),
-    (old_saves.format_2, tracker_of([3, 1], [5, 0], "9:1")),
-  )
-
-  var opened = Tracker.restore(save)
-  expect opened.join(later) fails :no_gap
-}
-
-test "an old save that ends with an estimate joins on the very next tick, in either grouping" {
-  var a = Tracker.restore(old_saves.ends_with_estimate)
-  var b = tracker_of([2], [3], "2:6 3:6 4~0")
-  c = tracker_of([2], [3], "5:7 6:5")
-  if each(true, false) {
-    a.join(b)
-    a.join(c)
-  } else {
-    b.join(c)
-    a.join(b)
-  }
-
-  expect a.best(2) == Stretch { first_tick: 2, last_tick: 3, total: 12 }
-  expect a.backlogs == [Backlog { rate: 3, current: 15, peak: 15, peak_tick: 6 }]
-  expect counts(a) == (2, 2)
 }

@@ -12,7 +12,7 @@ test "only the ticks between the first and the last are missing" {
   expect tracker.first_tick == 2 and tracker.missing_ticks() == 3
 }
 
-test "a refused amount covers no tick" {
+test "a refused amount fills no missing tick" {
   var tracker = tracker_of([2], [], "1:1 3:1")
   expect tracker.add(each(0, 2, 3), 1) fails OutOfOrder { .. }
   expect tracker.first_tick == 1 and tracker.missing_ticks() == 1
@@ -25,7 +25,7 @@ test "more missing ticks than an Int holds are counted exactly" {
   expect tracker.missing_ticks() == 18446744073709551614
 }
 
-test "coverage matches a look at every tick" (start: i8, steps: PlainSteps) {
+test "the missing count matches a look at every tick" (start: i8, steps: PlainSteps) {
   readings = readings_of(start, steps)
   var tracker = Tracker.new([2], [3])
   feed(edit tracker, readings)
