@@ -30,25 +30,42 @@ fn use_all(tracker: Tracker) {
   expect Tracker.restore(before.save()).contents() == before.contents()
 }
 
+type Forgery =
+  | no_first_tick
+  | no_last_tick
+  | fewer_ticks_than_amounts
+  | ticks_but_no_amounts
+  | total_too_high
+  | total_too_low
+  | history_over_longest_duration
+  | history_over_count
+  | negative_backlog
+  | backlog_over_peak
+  | peak_too_high
+  | negative_surge
+  | surge_too_low_for_total
+  | estimates_over_count
+  | surge_too_high
+
 test "a forgery whose numbers are out of range is refused" {
   var saved = genuine()
   too_much = i128(Int.max_value()) * 4 + 1
-  match each(0..15) {
-    0 => saved.first_tick = none
-    1 => saved.last_tick = none
-    2 => saved.first_tick = 4
-    3 => saved.tally = Tally {}
-    4 => saved.tally.total = too_much
-    5 => saved.tally.total = i128(Int.min_value()) * 4 - 1
-    6 => saved.amounts = [1, 1, 1, 1]
-    7 => saved.tally.count = 1
-    8 => saved.queues[1].backlog.current = -1
-    9 => saved.queues[1].backlog.current = saved.queues[1].backlog.peak + 1
-    10 => saved.queues[1].backlog.peak = too_much
-    11 => saved.queues[1].surge.height = -1
-    12 => saved.queues[1].surge.height -= 1
-    13 => saved.estimates = saved.tally.count + 1
-    else => saved.queues[1].surge.height = too_much
+  match each(Forgery.all) {
+    :no_first_tick => saved.first_tick = none
+    :no_last_tick => saved.last_tick = none
+    :fewer_ticks_than_amounts => saved.first_tick = 4
+    :ticks_but_no_amounts => saved.tally = Tally {}
+    :total_too_high => saved.tally.total = too_much
+    :total_too_low => saved.tally.total = i128(Int.min_value()) * 4 - 1
+    :history_over_longest_duration => saved.amounts = [1, 1, 1, 1]
+    :history_over_count => saved.tally.count = 1
+    :negative_backlog => saved.queues[1].backlog.current = -1
+    :backlog_over_peak => saved.queues[1].backlog.current = saved.queues[1].backlog.peak + 1
+    :peak_too_high => saved.queues[1].backlog.peak = too_much
+    :negative_surge => saved.queues[1].surge.height = -1
+    :surge_too_low_for_total => saved.queues[1].surge.height -= 1
+    :estimates_over_count => saved.estimates = saved.tally.count + 1
+    :surge_too_high => saved.queues[1].surge.height = too_much
   }
 
   expect Tracker.restore(forged(saved)) fails :damaged
@@ -72,14 +89,12 @@ test "a forgery with every number at a limit overflows no later call" {
     estimates: each(0, count),
   }
 
-  // The greatest total needs a full surge if it's never served, and so does draining the peak.
-  surges_needed = if total < 0 {
-    0
-  } else {
-    [rate == 0, backlog.current == 0].count(needs => needs)
-  }
-
-  if surges_needed > height / most {
+  // A surge has to cover what was never served, plus what has drained since the peak. The least
+  // total is so far below zero that any surge does.
+  never_served = if rate == 0 { most } else { 0 }
+  drained = backlog.peak - backlog.current
+  is_surge_too_low = total == most and height - drained < never_served
+  if is_surge_too_low {
     expect Tracker.restore(forged(saved)) fails :damaged
   } else {
     use_all(Tracker.restore(forged(saved)))
