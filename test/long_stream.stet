@@ -1,6 +1,4 @@
-// Feeds a tracker three million ticks, with efforts planted in them whose totals are known. It's
-// also fed them in two pieces, which are saved, restored and joined, and with half of them as
-// estimates. And it's fed them in pieces that meet, with no tick skipped between them.
+// Feeds trackers three million ticks, with efforts planted in them whose totals are known.
 import sustained { Stretch, Tracker }
 
 const ticks = 3_000_000
@@ -26,7 +24,11 @@ fn tracker_of(from: Int, to: Int) -> Tracker {
   tracker
 }
 
-fn check(tracker: Tracker) {
+fn has_same_answers(a: Tracker, b: Tracker) -> Bool {
+  a.records() == b.records() and a.backlogs == b.backlogs and a.missing_ticks() == b.missing_ticks()
+}
+
+fn check_answers(tracker: Tracker) {
   both_efforts = longest + 600 * 39
   bests: List<Stretch?> = [
     Stretch { first_tick: 1_199_800, last_tick: 1_199_999, total: 200 * 50 },
@@ -40,9 +42,21 @@ fn check(tracker: Tracker) {
   peaks: List<i128> = [0, 400 * 49 + 600 * 39, 400 * 10]
   if tracker.backlogs.map(backlog => backlog.peak) != peaks { panic("the peaks are wrong") }
   if tracker.recommend(4000) != 40 or tracker.recommend(3999) != 50 { panic("the rate is wrong") }
-  if tracker.first_tick != 0 or tracker.missing_ticks() != 1 { panic("the coverage is wrong") }
+  if tracker.first_tick != 0 or tracker.missing_ticks() != 1 { panic("the ticks are wrong") }
 }
 
+fn check_one_tracker() { check_answers(tracker_of(0, ticks)) }
+
+// The second piece is saved in the middle of an effort, and carries on after the join.
+fn check_join_of_restored_pieces() {
+  saved_at = 2_000_100
+  var joined = Tracker.restore(tracker_of(0, missing_tick).save())
+  joined.join(Tracker.restore(tracker_of(missing_tick, saved_at).save()))
+  for tick in saved_at..ticks { joined.add(tick, amount_at(tick)) }
+  check_answers(joined)
+}
+
+// Half of the ticks are estimates.
 fn check_estimates() {
   var fed = Tracker.new([1, 2], [50, 1, 40])
   for tick in 0..ticks {
@@ -60,8 +74,8 @@ fn check_estimates() {
   }
 }
 
-fn check_seams() {
-  // The later piece's history is full, and follows an estimate.
+// The later piece's history is full, and follows an estimate.
+fn check_join_after_estimate() {
   var estimated = tracker_of(0, missing_tick)
   estimated.add_estimate(missing_tick, 50)
   var fed = copy estimated
@@ -70,8 +84,10 @@ fn check_seams() {
   var joined = Tracker.restore(estimated.save())
   joined.join(tracker_of(missing_tick, ticks))
   if not has_same_answers(joined, fed) { panic("a join after an estimate is wrong") }
+}
 
-  // Every tick is a tracker of its own.
+// Every tick is a tracker of its own.
+fn check_joins_of_single_ticks() {
   empty = Tracker.new([1], [50, 1, 40])
   var pieces = copy empty, whole = copy empty
   for tick in 0..ticks {
@@ -84,23 +100,17 @@ fn check_seams() {
   if not has_same_answers(pieces, whole) { panic("a join of single ticks is wrong") }
 }
 
-fn has_same_answers(a: Tracker, b: Tracker) -> Bool {
-  a.records() == b.records() and a.backlogs == b.backlogs and a.missing_ticks() == b.missing_ticks()
-}
-
-fn main() {
-  check(tracker_of(0, ticks))
-
-  // The second piece is saved in the middle of an effort, and carries on after the join.
-  saved_at = 2_000_100
-  var joined = Tracker.restore(tracker_of(0, missing_tick).save())
-  joined.join(Tracker.restore(tracker_of(missing_tick, saved_at).save()))
-  for tick in saved_at..ticks { joined.add(tick, amount_at(tick)) }
-  check(joined)
-  check_estimates()
-  check_seams()
-
+fn check_save_stays_small() {
   var steady = Tracker.new([60], [5])
   for tick in 0..1_000_000 { steady.add(tick, 7) }
   if steady.save().size >= 2000 { panic("the save grew with the stream") }
+}
+
+fn main() {
+  check_one_tracker()
+  check_join_of_restored_pieces()
+  check_estimates()
+  check_join_after_estimate()
+  check_joins_of_single_ticks()
+  check_save_stays_small()
 }
