@@ -5,8 +5,7 @@ import codec
 fn from_hex(lines: [Str]) -> List<u8> { codec.from_hex(lines.join("")) else panic("it's hex") }
 
 // This is in format 1, of durations 3, 1 and 100, and rates 5 and 0. It has the largest Int at
-// ticks
-// -4 and -3, the smallest at -2, and then 7:300 and 8:-2.
+// ticks -4 and -3, the smallest at -2, and then 7:300 and 8:-2.
 pub const format_1: List<u8> = from_hex([
   "5355535441494e440000000100000000000000d786ed44997ddf8fb692bea0d5a1ed022c01feff822d9645e462",
   "001f28010000000000800508a3023814add283df8f2d96d5a1211ffeffffffffffff7f230383df8f2d96d5a123",
