@@ -29,15 +29,10 @@ None.
 ## Other rules
 - A duration or a rate that's listed twice is reported twice. Either list may be empty, and the rates
   may be left out.
-- A rate is a whole number, and may be 0. For a fractional one, scale the amounts, rates and buffer.
-- A backlog that equals the buffer fits it. No rate fits a negative buffer.
-- Before any amount is added, every rate fits, so the smallest is recommended.
-- An amount may be negative, so a sentinel such as -1 doesn't mean "missing". A record can be zero or
-  negative too.
-- A backlog is measured after each tick's service, so a steady 10 a tick needs no buffer at a rate of 10.
-- A rate is recommended however many ticks are missing.
-- A tick that was skipped can't be filled in later, even by an estimate, and an amount can't be
-  corrected.
+- A rate is a whole number. For a fractional one, scale the amounts, rates and buffer.
+- No rate fits a negative buffer, even before any amount is added.
+- A sentinel such as -1 is an ordinary amount, and doesn't mean "missing". A record can be zero or
+  negative.
 - A backlog that has never been above zero has no `peak_tick`.
 - `start_of` returns none for a tick that begins more than about 18,000 years from 1970.
 - If several of `new`'s values are bad, it reports the first bad duration, or else the first bad rate.
