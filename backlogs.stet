@@ -23,7 +23,6 @@ pub fn have_same_rates(backlogs: [Backlog], others: [Backlog]) -> Bool {
 
   if backlogs.size != others.size { return false }
   for at, backlog in backlogs {
-    prove rates_of(backlogs)[at] == backlog.rate and rates_of(others)[at] == others[at].rate
     if backlog.rate != others[at].rate { return false }
   }
 

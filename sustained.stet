@@ -88,7 +88,8 @@ pub type Tracker {
   claim @gauges.size == @backlogs.size
     and every at in 0..@backlogs.size { @gauges[at].cannot_overflow(@backlogs[at], @tally) }
 
-  // History never outgrows the longest duration.
+  // History never outgrows the longest duration. This follows from RecordBook's and History's
+  // claims.
   claim @book.history.size() <= @book.longest_listed()
 
   // These go for `add`, `add_estimate` and `join`. A call that's refused changes nothing, and no

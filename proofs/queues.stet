@@ -37,7 +37,6 @@ proof fn surge_carries_on(
 
   claim is_surge_of(after, readings, rate)
 
-  prove every count in 0..=earlier.size { readings[..count] == earlier[..count] }
   prove if newest > before.height { first_surges_to(readings, earlier.size, rate, newest) }
 }
 
