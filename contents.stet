@@ -5,7 +5,7 @@ must not panic
 
 import bytes { Bytes }
 import ./queues { Queue }
-import ./records { Record }
+import ./records { Record, durations_of, longest_duration }
 import ./tally { Count, Tally }
 
 // `amounts` is the history, oldest first. Its last amount is `last_tick`'s. Format 1 has no
@@ -27,6 +27,6 @@ pub Contents is Bytes
 pub fn Contents.is_safe_to_restore(self) -> Bool {
   @tally.could_span(@first_tick, @last_tick)
     and @estimates <= @tally.count
-    and @amounts.size <= min(@tally.count, records.longest_duration(@records))
+    and @amounts.size <= min(@tally.count, longest_duration(durations_of(@records)))
     and @queues.all(queue => queue.could_come_from(@tally))
 }

@@ -20,8 +20,10 @@ pub fn RecordBook.new(durations: [Int]) -> RecordBook {
   claim result.history.readings.size == 0 and result.durations() == durations
   claim result.summarizes([])
 
-  records = durations.map(duration => Record { duration })
-  RecordBook { history: History.new(longest_duration(records)), records }
+  RecordBook {
+    records: durations.map(duration => Record { duration }),
+    history: History.new(longest_duration(durations)),
+  }
 }
 
 // Returns a book that goes on from these records, and from the amounts that led up to `last_tick`.
@@ -30,12 +32,13 @@ pub fn RecordBook.resume(take records: List<Record>, amounts: [Int], last_tick: 
   claim result.records == old records and result.history.goes_up_to(last_tick)
   claim if amounts.size <= result.history.capacity() { result.history.holds(amounts) }
 
-  RecordBook { history: History.of_run(longest_duration(records), amounts, last_tick), records }
+  longest = longest_duration(durations_of(records))
+  RecordBook { history: History.of_run(longest, amounts, last_tick), records }
 }
 
-pub fn longest_duration(records: [Record]) -> Int {
-  records.max_by(record => record.duration)?.duration else 0
-}
+pub fn durations_of(records: [Record]) -> List<Int> { records.map(record => record.duration) }
+
+pub fn longest_duration(durations: [Int]) -> Int { durations.max() else 0 }
 
 pub fn RecordBook.add(edit self, reading: Reading) {
   require @history.is_before(reading.tick)
@@ -85,7 +88,7 @@ fn Record.is_beaten_by(self, total: i128) -> Bool {
 pub fn RecordBook.has_durations_of(self, other: RecordBook) -> Bool {
   claim result == (@durations() == other.durations())
 
-  @records.map(record => record.duration) == other.records.map(record => record.duration)
+  durations_of(@records) == durations_of(other.records)
 }
 
 // The rest of this file is only for the proofs, and is never compiled.
